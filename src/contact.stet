@@ -1,0 +1,78 @@
+// A contact, and how each of its fields is spelled. Each field has one stored form, so that a
+// duplicate can't hide behind lower case or another name for its band.
+
+// A contact between the operator, who is in the grid `sent`, and a station that's in `received`.
+pub data Contact { call: Call, band: Band, sent: Grid, received: Grid }
+
+pub type Call = Text where is_call(it)
+pub type Grid = Text where is_grid(it)
+
+// No name may begin another, or a half-typed band would be taken for a different one.
+pub table Band | label: Str | other_names: Str {
+  m160         | "160M"     | ""
+  m80          | "80M"      | ""
+  m60          | "60M"      | ""
+  m40          | "40M"      | ""
+  m30          | "30M"      | ""
+  m20          | "20M"      | ""
+  m17          | "17M"      | ""
+  m15          | "15M"      | ""
+  m12          | "12M"      | ""
+  m10          | "10M"      | ""
+  mhz50        | "50"       | "6M"
+  m4           | "4M"       | ""
+  mhz144       | "144"      | "2M"
+  mhz222       | "222"      | "1.25M"
+  mhz432       | "432"      | "70CM"
+  mhz902       | "902"      | "33CM 903"
+  mhz1296      | "1.2G"     | "23CM 1296"
+  mhz2304      | "2.3G"     | "13CM 2304"
+  mhz3400      | "3.4G"     | "9CM 3400 3456"
+  mhz5760      | "5.7G"     | "6CM 5760"
+  ghz10        | "10G"      | "3CM 10368"
+  ghz24        | "24G"      | ""
+  ghz47        | "47G"      | ""
+  ghz75        | "75G"      | ""
+  ghz122       | "122G"     | ""
+  ghz134       | "134G"     | ""
+  ghz241       | "241G"     | ""
+  light        | "LIGHT"    | ""
+}
+
+// Each case holds the word that was refused.
+pub type BadField = call(Text) | band(Text) | grid(Text)
+
+pub fn BadField.message(self) -> Text {
+  match self {
+    :call(word) => "{word} isn't a call: use letters, digits and /, as in K1ABC/R"
+    :band(word) => "{word} isn't a band: use one such as 50, 144, 432 or 1.2G"
+    :grid(word) => "{word} isn't a grid: use two letters from A to R and two digits, as in FN31"
+  }
+}
+
+// Every amateur call has a letter and a digit.
+fn is_call(text: Str) -> Bool {
+  text.bytes.all(c => c is 'A'..='Z' | '0'..='9' | '/')
+    and text.bytes.any(c => c.is_letter())
+    and text.bytes.any(c => c.is_digit())
+}
+
+fn is_grid(text: Str) -> Bool { text.bytes is ['A'..='R', 'A'..='R', '0'..='9', '0'..='9'] }
+
+pub fn parse_call(word: Str) -> Call { Call.of(word.upper_ascii()) else fail BadField.call(word) }
+
+pub fn parse_band(word: Str) -> Band {
+  name = word.upper_ascii()
+  Band.all.first_where(band => band.label == name or band.other_names.words().has(name))
+    else fail BadField.band(word)
+}
+
+pub fn parse_grid(word: Str) -> Grid {
+  claim succeeds
+    == (word.size == 4
+      and (every i in 0..2 { 'A' <= word[i] <= 'R' or 'a' <= word[i] <= 'r' })
+      and (every i in 2..4 { '0' <= word[i] <= '9' }))
+  claim if succeeds { result == word.upper_ascii() }
+
+  Grid.of(word.upper_ascii()) else fail BadField.grid(word)
+}
