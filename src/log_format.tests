@@ -1,0 +1,51 @@
+import ./contact { Band, Contact }
+
+const rover = Contact { call: "K1ABC/R", band: :mhz144, sent: "FN31", received: "FN42" }
+const fixed = Contact { call: "W2XYZ", band: :mhz1296, sent: "FN31", received: "FN20" }
+const rover_line = "2027-01-16T19:02:11Z K1ABC/R 144 FN31 FN42\n"
+const now = Moment.from_ms(1_800_126_131_250)
+
+expect addition(:line_break, rover, now) == rover_line
+expect read("").sheet.contacts.is_empty()
+
+test "a contact on any band reads back" {
+  contact = Contact { ..rover, band: each(Band.all) }
+  expect read(addition(:line_break, contact, now)).sheet.contacts == [contact]
+}
+
+test "a log that was edited by hand may have blank lines, CR LF, lower case and other band names" {
+  log = "\r\n2027-01-16T19:02:11Z  k1abc/r 2m fn31 fn42\r\n \n"
+  expect read(log).sheet.contacts == [rover]
+}
+
+test "a damaged line is refused by its number" {
+  line = each(
+    "K1ABC 144 FN31 FN42",
+    "today K1ABC 144 FN31 FN42",
+    "2027-01-16T19:02:11Z K1ABC 145 FN31 FN42",
+    "2027-01-16T19:02:11Z K1ABC 144 ZZ31 FN42",
+    "2027-01-16T19:02:11Z K1ABC 144 FN31 FN4",
+    "2027-01-16T19:02:11Z K1ABC 144 FN31 FN42 59",
+  )
+  expect read("{rover_line}{line}\n{rover_line}") fails DamagedLine { number: 2 }
+}
+
+test "logging carries on after two writes in a row were cut short anywhere" {
+  var log = copy rover_line, expected: List<Contact> = [rover]
+  for _ in 0..2 {
+    text = addition(read(log).ending, rover, now)
+    size = each(0..text.size)
+    log.add(text[..size])
+    if size == text.size - 1 { expected.push(rover) }  // Only the line break was lost.
+    expect read(log).sheet.contacts == expected
+  }
+
+  log.add(addition(read(log).ending, fixed, now))
+  expect read(log).sheet.contacts == expected + [fixed]
+}
+
+test "adding to any readable log adds just that contact" (log: List<u8>) {
+  before = read(log) catch _ { return }
+  after = read(concat([log, addition(before.ending, rover, now)]))
+  expect after.sheet.contacts == before.sheet.contacts + [rover]
+}
