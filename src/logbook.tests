@@ -1,0 +1,64 @@
+import io
+import system { FakeDisk }
+import ./contact { Contact }
+import ./log_format
+
+const rover = Contact { call: "K1ABC/R", band: :mhz144, sent: "FN31", received: "FN42" }
+const fixed = Contact { call: "W2XYZ", band: :mhz432, sent: "FN31", received: "FN20" }
+
+with Fs, Disk, FileInfo, FileControl = FakeDisk.new()
+
+test "a contact is still a duplicate after the log is opened again" {
+  var first = Logbook.open("log")
+  expect first.add(rover) == :point_and_multiplier
+
+  var second = Logbook.open("log")
+  expect second.sheet.contacts == [rover]
+  expect second.add(rover) == :duplicate
+}
+
+test "two logbooks on one file see each other's contacts" {
+  var first = Logbook.open("log"), second = Logbook.open("log")
+  _ = first.add(rover)
+  expect second.add(rover) == :duplicate
+  _ = second.add(fixed)
+  first.refresh()
+  expect first.sheet.contacts == [rover, rover, fixed]
+}
+
+test "a contact that's deleted by hand can be worked again" {
+  var logbook = Logbook.open("log")
+  _ = logbook.add(rover)
+  io.save("log", "")
+  expect logbook.add(rover) == :point_and_multiplier
+}
+
+test "nothing is added to a damaged log until it's mended" {
+  var logbook = Logbook.open("log")
+  io.save("log", "shopping list\n")
+  expect logbook.add(rover) fails log_format.DamagedLine { number: 1 }
+  expect io.read_text("log") == "shopping list\n"
+
+  io.save("log", "")
+  expect logbook.add(rover) == :point_and_multiplier
+}
+
+test "an unfinished last line is kept, and doesn't spoil the next contacts" {
+  io.save("log", "2027-01-16T19:02:11Z K1A")
+  var logbook = Logbook.open("log")
+  _ = logbook.add(rover)
+  _ = logbook.add(fixed)
+  expect io.read_text("log").lines().size == 3
+  expect io.read_text("log").starts_with("2027-01-16T19:02:11Z K1A #unfinished\n")
+  expect Logbook.open("log").sheet.contacts == [rover, fixed]
+}
+
+test "a contact that didn't fit on the disk isn't a duplicate when it's tried again" {
+  var logbook = Logbook.open("log")
+  Fs.free_bytes = each(0, 10)
+  expect logbook.add(rover) fails io.Error { reason: :full, .. }
+
+  Fs.free_bytes = 1_000_000
+  expect logbook.add(rover) == :point_and_multiplier
+  expect Logbook.open("log").sheet.contacts == [rover]
+}
