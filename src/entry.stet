@@ -1,0 +1,57 @@
+// What a line that the operator has typed asks for.
+
+import ./contact { BadField, Contact, Grid, parse_band, parse_call, parse_grid }
+
+pub type Entry = blank | contact(Contact) | move(Grid) | score | help | quit
+
+pub type Refusal = field(BadField) | not_a_contact | no_own_grid | bad_move | unknown_command
+
+pub fn Refusal.message(self) -> Text {
+  match self {
+    :field(bad) => bad.message()
+    :not_a_contact => "type a call, a band and a grid, as in K1ABC 144 FN42"
+    :no_own_grid => "set your own grid first, as in :grid FN31"
+    :bad_move => ":grid takes two letters from A to R and two digits, as in :grid FN31"
+    :unknown_command => "the commands are :grid GRID, :score, :help and :quit"
+  }
+}
+
+pub const help = """
+  CALL BAND GRID   log a contact, as in K1ABC/R 144 FN42
+  :grid GRID       set your own grid, which is the one that you send
+  :score           print the score
+  :help            print this
+  :quit            leave
+  """
+
+pub fn parse(line: Str, own_grid: Grid?) -> Entry {
+  words = line.words().list()
+  first = words.first() else return :blank
+  if first.starts_with(":") { return parse_command(first, words[1..]) }
+
+  [call, band, grid] = words else fail Refusal.not_a_contact
+  sent = own_grid else fail Refusal.no_own_grid
+  contact = Contact {
+    call: parse_call(call),
+    band: parse_band(band),
+    sent,
+    received: parse_grid(grid),
+  } catch bad {
+    fail Refusal.field(bad)
+  }
+
+  :contact(contact)
+}
+
+fn parse_command(name: Str, operands: [Str]) -> Entry {
+  match name.lower_ascii() {
+    ":grid" => {
+      [grid] = operands else fail Refusal.bad_move
+      :move(parse_grid(grid) catch _ { fail Refusal.bad_move })
+    }
+    ":score" if operands.is_empty() => :score
+    ":help" if operands.is_empty() => :help
+    ":quit" if operands.is_empty() => :quit
+    else => fail Refusal.unknown_command
+  }
+}
