@@ -17,6 +17,12 @@ pub type Ending = line_break | whole_contact | unfinished_line
 pub data Contents { sheet: Sheet, ending: Ending }
 pub data DamagedLine { number: Int }
 
+pub DamagedLine is Shown {
+  fn text(self) -> LogLine {
+    "line {@number} of the log isn't TIME CALL BAND SENT RECEIVED"
+  }
+}
+
 pub fn read(log: [u8]) -> Contents {
   var sheet = Sheet(), ending = Ending.line_break
   lines = log.split('\n').list()
