@@ -2,7 +2,7 @@
 
 import ./contact { BadField, Contact, Grid, parse_band, parse_call, parse_grid }
 
-pub type Entry = blank | contact(Contact) | move(Grid) | score | help | quit
+pub type Entry = blank | contact(Contact) | search(Text) | move(Grid) | score | help | quit
 
 pub type Refusal = field(BadField) | not_a_contact | no_own_grid | bad_move | unknown_command
 
@@ -18,6 +18,7 @@ pub fn Refusal.message(self) -> Text {
 
 pub const help = """
   CALL BAND GRID   log a contact, as in K1ABC/R 144 FN42
+  PART             list the earlier calls that match, as in ABC or K1?C
   :grid GRID       set your own grid, which is the one that you send
   :score           print the score
   :help            print this
@@ -28,6 +29,7 @@ pub fn parse(line: Str, own_grid: Grid?) -> Entry {
   words = line.words().list()
   first = words.first() else return :blank
   if first.starts_with(":") { return parse_command(first, words[1..]) }
+  if words.size == 1 { return :search(first) }
 
   [call, band, grid] = words else fail Refusal.not_a_contact
   sent = own_grid else fail Refusal.no_own_grid

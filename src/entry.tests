@@ -3,6 +3,7 @@ import ./contact { Contact }
 expect parse(" k1abc/r\t2m  fn42 ", "FN31")
   == :contact(Contact { call: "K1ABC/R", band: :mhz144, sent: "FN31", received: "FN42" })
 
+expect parse("k1?c", none) == :search("k1?c")
 expect parse("  ", none) == :blank
 expect parse(":GRID fn32", none) == :move("FN32")
 expect parse(":score", none) == :score

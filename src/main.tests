@@ -82,6 +82,14 @@ test "refused lines are reported and not logged, nor are contacts after a refuse
   })
 }
 
+test "a partial call lists its matches, and logs nothing" with scenarios {
+  with_tool(() => {
+    ran = run_command("log", input: ":grid FN31\nK1ABC 144 FN42\nW2XYZ 144 FN20\n1?c")
+    expect ran.stdout.ends_with("2 mults)\n  K1ABC      worked on 144 FN42\n")
+    expect logged().size == 2
+  })
+}
+
 test "it doesn't start without a log that it can read" with scenarios {
   with_tool(() => {
     expect run_command("").exit_code == 2

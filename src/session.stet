@@ -1,5 +1,6 @@
 // Carries out the operator's entries, and prints their results.
 
+import ./calls
 import ./contact { Contact, Grid }
 import ./entry { Entry }
 import ./logbook { Logbook }
@@ -30,6 +31,10 @@ pub fn Session.run(edit self, typed: Entry) -> Bool {
     :contact(contact) => {
       outcome = @logbook.add(contact)
       Console.print(receipt(contact, outcome, @logbook.sheet))
+    }
+    :search(heard) => {
+      @logbook.refresh()
+      for line in calls.listing(@logbook.sheet.contacts, @own_grid, heard) { Console.print(line) }
     }
     :move(grid) => {
       @own_grid = grid

@@ -1,0 +1,48 @@
+// Finds earlier calls from a part of one.
+
+import extra/fuzzy
+import ./contact { Contact, Grid }
+
+// A longer list couldn't be read while the other station waits.
+const max_listed = 10
+
+// Returns each call once, with the most recently worked first.
+fn distinct(log: [Contact]) -> List<Text> {
+  var calls = Set<Text>()
+  for contact in reverse log { calls.add(contact.call) }
+  calls.keys()
+}
+
+// Returns the calls that have the heard characters in order, with the likeliest first. Operators
+// write ? for what they missed, which adds nothing here, since any gap is allowed.
+fn likely_matches(log: [Contact], heard: Str) -> List<Text> {
+  calls = distinct(log)
+  query = fuzzy.query(heard.upper_ascii().replace("?", ""))
+  query.best_match_indexes(calls, calls.size).map(index => copy calls[index])
+}
+
+// Returns a line for each likely match, with the bands and grids on which it would be a duplicate.
+pub fn listing(log: [Contact], own_grid: Grid?, heard: Str) -> List<Text> {
+  matches = likely_matches(log, heard)
+  if matches.is_empty() { return ["No earlier call matches."] }
+
+  var lines = matches.first_items(max_listed)
+    .map(call => "  {call.pad_end(10)} {worked(log, own_grid, call)}")
+  if matches.size > max_listed { lines.push("  and {matches.size - max_listed} more") }
+  lines
+}
+
+fn worked(log: [Contact], own_grid: Grid?, call: Str) -> Text {
+  var places = Set<Text>()
+  for contact in log {
+    if contact.call == call and contact.sent == own_grid {
+      places.add("{contact.band.label} {contact.received}")
+    }
+  }
+
+  if places.is_empty() {
+    "not worked from this grid"
+  } else {
+    "worked on {places.keys().join(", ")}"
+  }
+}

@@ -1,0 +1,34 @@
+import ./contact { Contact, parse_call }
+
+fn log_of(calls: Str) -> List<Contact> {
+  calls.words()
+    .map(call => Contact { call: parse_call(call), band: :mhz144, sent: "FN31", received: "FN42" })
+}
+
+test "a call matches if it has the heard characters in order, and a run of them ranks first" {
+  log = log_of("K1ABC W2XYZ N1AXBXC K1ABC W1CBA")
+  expect likely_matches(log, "abc") == ["K1ABC", "N1AXBXC"]
+  expect likely_matches(log, "K1?C") == ["K1ABC"]
+  expect likely_matches(log, "?") == ["W1CBA", "K1ABC", "N1AXBXC", "W2XYZ"]
+  expect likely_matches(log, "Q").is_empty()
+}
+
+test "the listing shows where each match was worked from the operator's grid" {
+  log: List<Contact> = [
+    Contact { call: "K1ABC/R", band: :mhz50, sent: "FN30", received: "FN41" },
+    Contact { call: "K1ABD", band: :mhz50, sent: "FN30", received: "FN41" },
+    Contact { call: "K1ABC/R", band: :mhz144, sent: "FN31", received: "FN42" },
+    Contact { call: "K1ABC/R", band: :mhz144, sent: "FN31", received: "FN42" },
+    Contact { call: "K1ABC/R", band: :mhz432, sent: "FN31", received: "FN43" },
+  ]
+  expect listing(log, "FN31", "1ab")
+    == ["  K1ABD      not worked from this grid", "  K1ABC/R    worked on 144 FN42, 432 FN43"]
+}
+
+expect listing([], none, "K1") == ["No earlier call matches."]
+
+test "a long listing says how many it leaves out" {
+  ten = "K0A K1A K2A K3A K4A K5A K6A K7A K8A K9A"
+  expect listing(log_of(ten), "FN31", "A").size == 10
+  expect listing(log_of("{ten} W1A W2A"), "FN31", "A")[10..] == ["  and 2 more"]
+}
