@@ -21,6 +21,13 @@ fn likely_matches(log: [Contact], heard: Str) -> List<Text> {
   query.best_match_indexes(calls, calls.size).map(index => copy calls[index])
 }
 
+// Returns the calls that begin with what's typed, or the likely matches if there are none.
+pub fn completions(log: [Contact], typed: Str) -> List<Text> {
+  prefix = typed.upper_ascii()
+  calls = distinct(log).filter(call => call.starts_with(prefix))
+  if calls.is_empty() { likely_matches(log, typed) } else { calls }
+}
+
 // Returns a line for each likely match, with the bands and grids on which it would be a duplicate.
 pub fn listing(log: [Contact], own_grid: Grid?, heard: Str) -> List<Text> {
   matches = likely_matches(log, heard)

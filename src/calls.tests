@@ -13,6 +13,13 @@ test "a call matches if it has the heard characters in order, and a run of them 
   expect likely_matches(log, "Q").is_empty()
 }
 
+test "calls complete by their beginning, or else by any part" {
+  log = log_of("K1ABC WK1A K1ABD K1ABC")
+  expect completions(log, "k1a") == ["K1ABC", "K1ABD"]
+  expect completions(log, "bd") == ["K1ABD"]
+  expect completions(log, "Q").is_empty()
+}
+
 test "the listing shows where each match was worked from the operator's grid" {
   log: List<Contact> = [
     Contact { call: "K1ABC/R", band: :mhz50, sent: "FN30", received: "FN41" },

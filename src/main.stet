@@ -1,7 +1,9 @@
 import cli
 import io
 import system
+import terminal
 import ./entry
+import ./keyboard
 import ./session { Session }
 
 // Logs contest contacts, warns of duplicates and keeps the score. Once it's running, type :help.
@@ -11,7 +13,7 @@ data Options {
 
 Options is cli.Cli { log as "LOG" }
 
-// Reads entries from a pipe or a file. Returns 1 if any was refused, and otherwise 0.
+// Reads entries with no line editor, as from a pipe. Returns 1 if any was refused, and otherwise 0.
 fn run_plain_lines(edit session: Session) -> u8 {
   var input = io.stdin(), number = 0, exit_code: u8 = 0
   while input.read_line() is some(line) {
@@ -32,7 +34,10 @@ fn run_plain_lines(edit session: Session) -> u8 {
 
 fn run(log: Path) -> u8 {
   var session = Session.start(log)
-  run_plain_lines(edit session)
+  if not Terminal.is_terminal(:input) { return run_plain_lines(edit session) }
+
+  keyboard.run(edit session) catch terminal.NoTerminal(_) { return run_plain_lines(edit session) }
+  0
 }
 
 fn main() -> u8 {

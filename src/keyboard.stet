@@ -1,0 +1,60 @@
+// Reads entries at a terminal, with a line editor.
+
+import screen_io
+import terminal
+import extra/prompt
+import extra/term_ui { Completions, Validation }
+import extra/tui
+import ./calls
+import ./contact { Contact, Grid }
+import ./entry
+import ./session { Session }
+
+// Runs until the operator leaves. Fails with NoTerminal if the terminal can't show a line editor.
+pub fn run(edit session: Session) {
+  var input = prompt.Input.new("", session.logbook.sheet.contacts.map(as_typed))
+  input.show_suggestions = true
+  loop {
+    // After a signal, the program ends by that signal once main returns.
+    answer = read_line(edit input, session) catch screen_io.Interrupted(_) { return }
+    line = match answer {
+      :text(line) => line
+      :interrupted => continue
+      :eof => return
+    }
+
+    typed = entry.parse(line, session.own_grid) catch _ { panic("Enter only submits a valid line") }
+    wants_more = session.run(typed) catch e {
+      // The contest goes on, so keep the line for another try.
+      Log.line("rover: that failed, and Enter tries it again: {e}")
+      input.set_text(line)
+      continue
+    }
+
+    if not wants_more { return }
+  }
+}
+
+fn read_line(edit input: prompt.Input, session: Session) -> prompt.LineResult {
+  input.label = [tui.Run { text: "{session.own_grid else ""}> ", style: tui.Style { bold: true } }]
+  terminal.prompt(io => with screen_io.ScreenIo = io {
+    input.read(
+      complete: before => complete(session.logbook.sheet.contacts, before),
+      validate: (before, after) => validate("{before}{after}", session.own_grid),
+    )
+  })
+}
+
+fn as_typed(contact: Contact) -> Text { "{contact.call} {contact.band.label} {contact.received}" }
+
+// Only the first word of a line is a call.
+fn complete(log: [Contact], before_cursor: Str) -> Completions {
+  word = before_cursor.trim_start()
+  candidates = if word.bytes.any(c => c.is_space()) { [] } else { calls.completions(log, word) }
+  Completions { start: before_cursor.size - word.size, candidates }
+}
+
+fn validate(line: Str, own_grid: Grid?) -> Validation {
+  _ = entry.parse(line, own_grid) catch refusal { return :invalid(refusal.message()) }
+  :valid
+}

@@ -1,0 +1,94 @@
+// These tests type at the real main, on a simulated terminal.
+import extra/tui
+import server/scenarios { HostProcess, becomes_true, read_file, start_command, write_file }
+import ./main
+
+const earlier_contacts = """
+  2027-01-16T19:00:00Z K1ABC 144 FN31 FN42
+  2027-01-16T19:01:00Z K1XBC 432 FN31 FN42
+  2027-01-16T19:02:00Z W2XYZ/R 50 FN31 FN20
+
+  """
+const up = "\u{1b}[A"
+const control_c = "\u{3}"
+const control_d = "\u{4}"
+const control_r = "\u{12}"
+
+fn with_logger(scene: fn(HostProcess)) {
+  scenarios.run(main.main, autostart: false, files: [("log", earlier_contacts)], () => {
+    logger = start_command("log", has_terminal: true)
+    press(logger, "", "FN31>")
+    scene(logger)
+  })
+}
+
+fn screen(logger: HostProcess) -> tui.Frame {
+  var pane = tui.Pane.new(80, 24, 0)
+  _ = pane.push(logger.terminal_output().bytes)
+  pane.frame(0)
+}
+
+// Types the keys, and waits for the screen to show the text.
+fn press(logger: HostProcess, keys: Str, expected: Str) {
+  logger.type_text(keys)
+  expect becomes_true(1s, () => screen(logger).text().contains(expected))
+}
+
+test "Tab completes a call from its beginning or from any part" with scenarios {
+  with_logger(logger => {
+    press(logger, "{each("w", "yz")}\t 2m fn21", "FN31> W2XYZ/R 2m fn21")
+    press(logger, "\r", "#4 W2XYZ/R 144 FN21 from FN31: new mult. Score 16")
+  })
+}
+
+test "Tab lists several matches, and goes on to choose one" with scenarios {
+  with_logger(logger => {
+    press(logger, "bc\t", "K1XBC  K1ABC")
+    press(logger, "\t", "FN31> K1XBC")
+  })
+}
+
+expect complete(
+  [Contact { call: "K1ABC", band: :mhz50, sent: "FN31", received: "FN42" }],
+  "W1AW K",
+).candidates.is_empty()
+
+test "Up recalls the contacts of an earlier run" with scenarios {
+  with_logger(logger => press(logger, "{up}{up}\r", "#4 K1XBC 432 FN42 from FN31: DUPE"))
+}
+
+test "a refused line stays to be corrected" with scenarios {
+  with_logger(logger => {
+    // Enter in a search of the history that has found nothing only closes the search.
+    detour = each("", "{control_r}\r")
+    press(logger, "N3DEF 144 FN4{detour}\r", "FN4 isn't a grid")
+    expect read_file("log") == earlier_contacts
+    press(logger, "3\r", "#4 N3DEF 144 FN43")
+  })
+}
+
+test "a contact that couldn't be logged stays to be tried again" with scenarios {
+  with_logger(logger => {
+    write_file("log", "oops\n")
+    press(logger, "N3DEF 144 FN43\r", "rover: that failed")
+    write_file("log", earlier_contacts)
+    press(logger, "\r", "#4 N3DEF 144 FN43")
+  })
+}
+
+test "the prompt follows a move, Ctrl-C drops a line, and Ctrl-D or :quit leaves" with scenarios {
+  with_logger(logger => {
+    press(logger, ":grid fn32\r", "FN32>")
+    press(logger, "N3DEF 144 FN43{control_c}", "^C\nFN32>")
+    logger.type_text(each(control_d, ":quit\r"))
+    expect logger.wait_for_exit(1s) == 0
+    expect read_file("log") == earlier_contacts
+  })
+}
+
+test "a terminal with no line editing still logs whole lines" with scenarios {
+  scenarios.run(main.main, autostart: false, files: [("log", earlier_contacts)], () => {
+    logger = start_command("TERM=dumb log", has_terminal: true)
+    press(logger, "K1ABC 144 FN42\r", "DUPE")
+  })
+}
