@@ -23,6 +23,8 @@ pub const help = """
   :score           print the score
   :help            print this
   :quit            leave
+  Tab completes a call, and Up recalls earlier lines.
+  Yellow and underlined: a dupe, unless the band or the grid is new. Red: a dupe.
   """
 
 pub fn parse(line: Str, own_grid: Grid?) -> Entry {

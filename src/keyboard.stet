@@ -9,6 +9,7 @@ import ./calls
 import ./contact { Contact, Grid }
 import ./entry
 import ./session { Session }
+import ./warning
 
 // Runs until the operator leaves. Fails with NoTerminal if the terminal can't show a line editor.
 pub fn run(edit session: Session) {
@@ -41,6 +42,7 @@ fn read_line(edit input: prompt.Input, session: Session) -> prompt.LineResult {
     input.read(
       complete: before => complete(session.logbook.sheet.contacts, before),
       validate: (before, after) => validate("{before}{after}", session.own_grid),
+      highlight: (before, after) => highlight("{before}{after}", session),
     )
   })
 }
@@ -57,4 +59,18 @@ fn complete(log: [Contact], before_cursor: Str) -> Completions {
 fn validate(line: Str, own_grid: Grid?) -> Validation {
   _ = entry.parse(line, own_grid) catch refusal { return :invalid(refusal.message()) }
   :valid
+}
+
+// The two styles differ in more than color, for terminals and eyes that have none.
+const possible_dupe = tui.Style { color: :yellow, underline: true }
+const certain_dupe = tui.Style { color: :red, bold: true, reverse: true }
+
+fn highlight(line: Str, session: Session) -> List<tui.StyledRange> {
+  style = match warning.for_line(line, session.own_grid, session.logbook.sheet) {
+    :clear => return []
+    :possible => possible_dupe
+    :certain => certain_dupe
+  }
+
+  [tui.StyledRange { start: 0, end: line.size, style }]
 }

@@ -10,6 +10,7 @@ const earlier_contacts = """
 
   """
 const up = "\u{1b}[A"
+const backspace = "\u{7f}"
 const control_c = "\u{3}"
 const control_d = "\u{4}"
 const control_r = "\u{12}"
@@ -52,6 +53,25 @@ expect complete(
   [Contact { call: "K1ABC", band: :mhz50, sent: "FN31", received: "FN42" }],
   "W1AW K",
 ).candidates.is_empty()
+
+// Types the keys, and waits for the text to be shown in this style.
+fn press_for_style(logger: HostProcess, keys: Str, text: Str, style: tui.Style) {
+  logger.type_text(keys)
+  expect becomes_true(1s, () => screen(logger).runs().any(row => {
+    row.any(run => run.text.starts_with(text) and run.style == style)
+  }))
+}
+
+test "a duplicate is highlighted before Enter, until the rover's grid turns out to be new"
+    with scenarios {
+  with_logger(logger => {
+    press_for_style(logger, "w2xyz/r", "w2xyz/r", possible_dupe)
+    press_for_style(logger, " 6m fn20", "w2xyz/r 6m fn20", certain_dupe)
+    press_for_style(logger, "{backspace}1", "w2xyz/r 6m fn21", tui.Style {})
+    press(logger, "\r", "#4 W2XYZ/R 50 FN21")
+    press_for_style(logger, "W2XYZ/R 50 FN21", "W2XYZ/R 50 FN21", certain_dupe)
+  })
+}
 
 test "Up recalls the contacts of an earlier run" with scenarios {
   with_logger(logger => press(logger, "{up}{up}\r", "#4 K1XBC 432 FN42 from FN31: DUPE"))
