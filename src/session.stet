@@ -70,5 +70,5 @@ fn receipt(contact: Contact, outcome: Outcome, sheet: Sheet) -> Text {
 fn score(sheet: Sheet) -> Text {
   points = sheet.points().with_noun("point", "points")
   multipliers = sheet.multipliers().with_noun("mult", "mults")
-  "Score {sheet.score()} ({points} x {multipliers})"
+  "Score {sheet.score().with_commas()} ({points} x {multipliers})"
 }
