@@ -15,3 +15,17 @@
 4. The score that I see is the one computed afresh from the whole log. A duplicate never changes it, and no contact lowers it.
 5. A duplicate is highlighted from the moment that I've typed its call.
 6. A contact that I've been told is logged stays in the log, even if the power fails.
+
+## Other rules
+- A call has only letters, digits and `/`, with at least one letter and one digit.
+- Two names for one band, such as 144 and 2M, are the same band. A band that README.md doesn't list is refused.
+- A new run starts in the grid that the log's last contact was sent from. A `:grid` with no contact after it isn't remembered.
+- A rover that returns to an earlier grid is a duplicate there.
+- A partial call lists its ten best matches, and says how many more there are.
+- Times in the log are UTC, and play no part in duplicates or the score.
+- Changes that others make to the log are picked up at the next contact, partial call or `:score`. The highlight and completion don't see them until then.
+- The logger never removes a saved line. A last line that's cut short doesn't count, is reported, and is marked `#unfinished` when the next contact is added.
+- Any other line of the log that can't be read is reported by its number, and nothing is logged until it's mended.
+- At a terminal, a line that's refused, or that couldn't be saved, stays in the editor.
+- From a pipe, a refused line is reported and skipped, and the exit code is 1. After a refused `:grid`, contacts are refused until a good one, so that none is logged from the old grid.
+- The exit code is 2 if the log can't be read at the start, or if it can't be read or written while entries come from a pipe.
