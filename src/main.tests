@@ -1,6 +1,9 @@
 // These tests run the real main on a simulated machine.
+import io
 import tasks
-import server/scenarios { CommandResult, power_loss, read_file, run_command, write_file }
+import server/scenarios {
+  CommandResult, HostProcess, power_loss, read_file, run_command, start_command, wait, write_file,
+}
 
 const greeting = """
   0 contacts in the log. Score 0 (0 points x 0 mults)
@@ -132,5 +135,116 @@ test "two runs that log the same contact at once get one point for it" with scen
     expect output.count("#1 K1ABC 144 FN42 from FN31: new mult. Score 1 (") == 1
     expect output.count("#2 K1ABC 144 FN42 from FN31: DUPE. Score 1 (") == 1
     expect logged().size == 2
+  })
+}
+
+const first_line = "2027-01-16T19:00:00Z K1ABC 144 FN31 FN42\n"
+const second_line = "2027-01-16T19:01:00Z K1ABD 144 FN31 FN42\n"
+
+// Starts a logger on this log, and leaves its input open.
+fn with_running_logger(log: Str, scene: fn(HostProcess)) {
+  with_tool(() => {
+    write_file("log", log)
+    logger = start_command("log")
+    wait(1s)
+    scene(logger)
+  })
+}
+
+// Enters a line, and returns what's printed for it.
+fn reply(logger: HostProcess, line: Str) -> Text {
+  printed = logger.stdout().size
+  logger.type_text("{line}\n")
+  wait(1s)
+  copy logger.stdout()[printed..]
+}
+
+// Some editors write over a file, and others put a new one in its place.
+type Editor = overwrites | replaces
+
+fn Editor.save(self, log: Str) {
+  match self {
+    :overwrites => {
+      file = io.open_to_write("log")
+      file.write_at(0, log)
+      file.resize(log.size)
+    }
+    :replaces => io.save("log", log)
+  }
+}
+
+test "the next entry sees a line that was deleted by hand" with scenarios {
+  (line, expected) = each(
+    (":score", "1 contact in the log. Score 1 (1 point x 1 mult)\n"),
+    ("K1AB", "  K1ABC      worked on 144 FN42\n"),
+    ("K1ABD 144 FN42", "#2 K1ABD 144 FN42 from FN31: ok. Score 2 (2 points x 1 mult)\n"),
+  )
+  with_running_logger(first_line + second_line, logger => {
+    each(Editor.all).save(first_line)
+    expect reply(logger, line) == expected
+  })
+}
+
+test "the next entry sees a corrected call, though the log has kept its size" with scenarios {
+  (line, expected) = each(
+    (":score", "2 contacts in the log. Score 1 (1 point x 1 mult)\n"),
+    ("K1AB", "  K1ABD      worked on 144 FN42\n"),
+    ("K1ABC 144 FN42", "#3 K1ABC 144 FN42 from FN31: ok. Score 2 (2 points x 1 mult)\n"),
+  )
+  with_running_logger(first_line, logger => {
+    expect reply(logger, "K1ABD 144 FN42").contains(": ok. Score 2 (")
+    each(Editor.all).save(io.read_text("log").replace("K1ABC", "K1ABD"))
+    expect reply(logger, line) == expected
+  })
+}
+
+test "the next entry sees a contact that another run has logged" with scenarios {
+  (line, expected) = each(
+    (":score", "2 contacts in the log. Score 4 (2 points x 2 mults)\n"),
+    ("XYZ", "  W2XYZ      worked on 50 FN20\n"),
+    ("W2XYZ 50 FN20", "#3 W2XYZ 50 FN20 from FN31: DUPE. Score 4 (2 points x 2 mults)\n"),
+  )
+  with_running_logger(first_line, logger => {
+    expect run_command("log", input: "W2XYZ 50 FN20").exit_code == 0
+    expect reply(logger, line) == expected
+  })
+}
+
+test "no score or match is shown from a log that an edit has damaged" with scenarios {
+  with_running_logger(first_line, logger => {
+    each(Editor.all).save(first_line + "oops\n")
+    expect reply(logger, each(":score", "K1AB", "W2XYZ 50 FN20")) == ""
+    expect logger.exit_code() == 2
+    expect logger.stderr() == "rover: line 2 of the log isn't TIME CALL BAND SENT RECEIVED\n"
+    expect read_file("log") == first_line + "oops\n"
+  })
+}
+
+const unfinished_report = "the log's last line is unfinished, and doesn't count\n"
+
+test "an unfinished last line is reported at the start, until it has been marked" with scenarios {
+  with_tool(() => {
+    write_file("log", first_line + second_line[..30])
+    ran = run_command("log", input: "W2XYZ 50 FN20")
+    expect (ran.exit_code, ran.stderr) == (0, unfinished_report)
+    expect ran.stdout.starts_with("1 contact in the log.")
+    expect logged() == ["K1ABC 144 FN31 FN42", "K1ABD 144 #unfinished", "W2XYZ 50 FN31 FN20"]
+    expect run_command("log").stderr == ""
+  })
+}
+
+test "an unfinished last line is reported if it turns up while the logger runs" with scenarios {
+  with_running_logger(first_line, logger => {
+    each(Editor.all).save(first_line + second_line[..30])
+    _ = reply(logger, each(":score", "K1AB", "W2XYZ 50 FN20"))
+    expect logger.stderr() == unfinished_report
+  })
+}
+
+test "a last line that only lacks its line break counts, and isn't reported" with scenarios {
+  with_tool(() => {
+    write_file("log", first_line.trim())
+    expect run_command("log", input: "K1ABC 144 FN42").stderr == ""
+    expect logged() == ["K1ABC 144 FN31 FN42", "K1ABC 144 FN31 FN42"]
   })
 }
