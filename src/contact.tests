@@ -22,7 +22,7 @@ expect parse_band("") fails BadField.band(_)
 
 test "each name means its own band, and means nothing until it's all typed" {
   band = each(Band.all)
-  for name in "{band.label} {band.other_names}".words() {
+  for name in [band.label] + band.other_names {
     expect parse_band(name) == band
     for size in 0..name.size { expect parse_band(name[..size]) fails BadField.band(_) }
   }

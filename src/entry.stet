@@ -1,6 +1,8 @@
 // What a line that the operator has typed asks for.
 
-import ./contact { BadField, Contact, Grid, parse_band, parse_call, parse_grid }
+import ./contact {
+  BadField, Contact, Grid, parse_band, parse_call, parse_grid, spells, spells_band,
+}
 
 pub type Entry = blank | contact(Contact) | search(Text) | move(Grid) | score | help | quit
 
@@ -27,7 +29,29 @@ pub const help = """
   Yellow and underlined: a dupe, unless the band or the grid is new. Red: a dupe.
   """
 
+// Whether the line is this contact's call, band and received grid, and nothing else.
+pub spec fn is_line_for(line: [u8], contact: Contact) -> Bool {
+  line.word_list() is [call, band, grid]
+    and spells(call, contact.call)
+    and spells_band(band, contact.band)
+    and spells(grid, contact.received)
+}
+
+spec fn is_move_to(line: [u8], grid: Grid) -> Bool {
+  line.word_list() is [command, operand] and spells(command, ":GRID") and spells(operand, grid)
+}
+
 pub fn parse(line: Str, own_grid: Grid?) -> Entry {
+  // The contact is the one that was typed, sent from the operator's grid, and none is turned away.
+  claim every contact: Contact {
+    (succeeds and result == :contact(contact))
+      == (is_line_for(line, contact) and own_grid == contact.sent)
+  }
+
+  claim every grid: Grid {
+    (succeeds and result == :move(grid)) == is_move_to(line, grid)
+  }
+
   words = line.words().list()
   first = words.first() else return :blank
   if first.starts_with(":") { return parse_command(first, words[1..]) }

@@ -11,7 +11,7 @@ const rover = Contact { call: "K1ABC/R", band: :mhz144, sent: "FN31", received: 
 test "a duplicate is flagged at every key from the end of its call, however its band is spelled" {
   band = each(Band.all)
   sheet = sheet_with(Contact { ..rover, band })
-  for name in "{band.label} {band.other_names}".words() {
+  for name in [band.label] + band.other_names {
     line = "k1abc/r {name} fn42"
     for size in 0..7 { expect for_line(line[..size], "FN31", sheet) == :clear }
     for size in 7..line.size { expect for_line(line[..size], "FN31", sheet) == :possible }
