@@ -31,7 +31,7 @@ The log is created if it's missing, and carried on if it isn't.
 | Tab | complete a call from its beginning, or from any part of it |
 | Up, Ctrl-R, Right | recall an earlier line, search for one, or accept the dimmed suggestion |
 
-The line turns **yellow and underlined** once you've typed a call that you've worked from this grid, and stays so until the band or the grid turns out to be new. It turns **red** when the whole line is a duplicate.
+The line turns **yellow and underlined** once you've typed a call that you've worked from this grid, and stays so while typing on could make it a duplicate. It turns **red** when the whole line is a duplicate.
 
 The bands are 160M, 80M, 60M, 40M, 30M, 20M, 17M, 15M, 12M, 10M, 50, 4M, 144, 222, 432, 902, 1.2G, 2.3G, 3.4G, 5.7G, 10G, 24G, 47G, 75G, 122G, 134G, 241G and LIGHT. Other usual names work too, such as 2M, 70CM and 1296.
 

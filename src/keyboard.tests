@@ -10,6 +10,7 @@ const earlier_contacts = """
 
   """
 const up = "\u{1b}[A"
+const left = "\u{1b}[D"
 const backspace = "\u{7f}"
 const control_c = "\u{3}"
 const control_d = "\u{4}"
@@ -70,6 +71,25 @@ test "a duplicate is highlighted before Enter, until the rover's grid turns out 
     press_for_style(logger, "{backspace}1", "w2xyz/r 6m fn21", tui.Style {})
     press(logger, "\r", "#4 W2XYZ/R 50 FN21")
     press_for_style(logger, "W2XYZ/R 50 FN21", "W2XYZ/R 50 FN21", certain_dupe)
+  })
+}
+
+test "the highlight follows the whole line, wherever the cursor is" with scenarios {
+  with_logger(logger => {
+    press_for_style(logger, "K1ABC 144 FN42 x", "K1ABC 144 FN42 x", tui.Style {})
+    press_for_style(logger, backspace.repeat(2), "K1ABC 144 FN42", certain_dupe)
+    press_for_style(logger, "{left.repeat(5)}{backspace}5", "K1ABC 145 FN42", tui.Style {})
+    press_for_style(logger, "{backspace}4", "K1ABC 144 FN42", certain_dupe)
+    press(logger, "\r", "#4 K1ABC 144 FN42 from FN31: DUPE")
+  })
+}
+
+test "the highlight follows the operator's own moves" with scenarios {
+  with_logger(logger => {
+    press(logger, ":grid FN32\r", "FN32>")
+    press_for_style(logger, "k1abc 144 fn42", "k1abc 144 fn42", tui.Style {})
+    press(logger, "{control_c}:grid FN31\r", ":grid FN31\nYou are in FN31.\nFN31>")
+    press_for_style(logger, "k1abc 2m fn42", "k1abc 2m fn42", certain_dupe)
   })
 }
 

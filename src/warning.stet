@@ -1,69 +1,85 @@
 // Warns of a duplicate while its line is still being typed.
 
-import ./contact { Band, Call, Contact, Grid, parse_band, parse_call }
+import ./contact { Band, Call, Contact, Grid, parse_call, spells }
+import ./entry { is_line_for }
 import ./sheet { Sheet }
 
 // `possible` means that the line could be finished as a duplicate, and `certain` that it is one.
 pub type Warning = clear | possible | certain
 
-// What's known of a contact so far. `grid_start` is as much of the received grid as has been typed.
-data Draft { call: Call, band: Band?, sent: Grid, grid_start: Text }
+// As much of a field as has been typed, in capitals. It's finished once there's a space after it.
+data Field { text: Text, is_finished: Bool }
 
-// Returns none until the line begins with a call.
-fn Draft.read(line: Str, sent: Grid) -> Draft? {
-  words = line.words().list()
-  call = parse_call(try words.first()) catch _ { return none }
-  band: Band? = parse_band(words.get(1) else "") catch _ { none }
-  Draft { call, band, sent, grid_start: (words.get(2) else "").upper_ascii() }
+fn Field.could_become(self, name: Str) -> Bool {
+  if @is_finished { name == @text } else { name.starts_with(@text) }
 }
 
-spec fn is_start_of(draft: Draft, contact: Contact) -> Bool {
-  draft.call == contact.call
-    and draft.sent == contact.sent
-    and (if draft.band is some(band) { band == contact.band } else { true })
-    and draft.grid_start.size <= 4
-    and every i in 0..draft.grid_start.size { draft.grid_start[i] == contact.received[i] }
+// What's known of a contact so far.
+data Draft { call: Call, band: Field, sent: Grid, received: Field }
+
+// Returns none unless the line begins with a call, and has no more words than a contact does.
+fn Draft.read(line: Str, sent: Grid) -> Draft? {
+  words = line.words().list()
+  if words.size > 3 { return none }
+
+  call = parse_call(try words.first()) catch _ { return none }
+  finished = if line[line.size - 1].is_space() { words.size } else { words.size - 1 }
+  Draft {
+    call,
+    band: Field { text: (words.get(1) else "").upper_ascii(), is_finished: finished > 1 },
+    sent,
+    received: Field { text: (words.get(2) else "").upper_ascii(), is_finished: finished > 2 },
+  }
 }
 
 fn Draft.could_become(self, contact: Contact) -> Bool {
   contact.call == @call
     and contact.sent == @sent
-    and (@band is none or @band == contact.band)
-    and contact.received.starts_with(@grid_start)
+    and (@band.could_become(contact.band.label)
+      or contact.band.other_names.any(name => @band.could_become(name)))
+    and @received.could_become(contact.received)
 }
 
-fn Draft.warning(self, sheet: Sheet) -> Warning {
-  // No duplicate goes unannounced, however little of its band and grid has been typed.
-  claim every contact: Contact {
-    if is_start_of(self, contact) and sheet.is_duplicate(contact) { result is not :clear }
+// Whether the line's word at this index agrees with the name, as far as it has been typed.
+spec fn agrees(line: [u8], index: Size, name: [u8]) -> Bool {
+  words = line.word_list()
+  word = words.get(index) else return true
+  if index == words.size - 1 and line.last() is some(end) and not end.is_space() {
+    word.size <= name.size and spells(word, name[..word.size])
+  } else {
+    spells(word, name)
   }
+}
 
-  // Nor is a good contact scared off: a warning needs a duplicate that the draft could become.
-  claim if result is not :clear {
-    any earlier in sheet.contacts { is_start_of(self, earlier) }
-  }
-
-  // Until all is typed, nothing is certain.
-  claim if @band is none or @grid_start.size < 4 { result is not :certain }
-
-  // Once all is typed, the warning is just what logging the contact would say.
-  claim every contact: Contact {
-    if self == Draft {
-      call: contact.call,
-      band: contact.band,
-      sent: contact.sent,
-      grid_start: contact.received,
-    } {
-      result == if sheet.is_duplicate(contact) { :certain } else { :clear }
-    }
-  }
-
-  if not sheet.contacts.any(earlier => @could_become(earlier)) { return :clear }
-  if @band is not none and @grid_start.size == 4 { :certain } else { :possible }
+// Whether the line has this contact's call, and then any part of its band and received grid.
+spec fn is_start_of(line: [u8], contact: Contact) -> Bool {
+  words = line.word_list()
+  1 <= words.size <= 3
+    and spells(words[0], contact.call)
+    and (agrees(line, 1, contact.band.label)
+      or any name in contact.band.other_names { agrees(line, 1, name) })
+    and agrees(line, 2, contact.received)
 }
 
 pub fn for_line(line: Str, own_grid: Grid?, sheet: Sheet) -> Warning {
+  // No duplicate goes unannounced, however little of its band and grid has been typed. Nor is a
+  // good contact scared off: a warning needs a duplicate that the line could become.
+  claim (result is not :clear)
+    == any earlier in sheet.contacts { own_grid == earlier.sent and is_start_of(line, earlier) }
+
+  // Only a whole line is certain.
+  claim (result is :certain)
+    == any earlier in sheet.contacts { own_grid == earlier.sent and is_line_for(line, earlier) }
+
+  // The warning is just what Enter would say.
+  claim if entry.parse(line, own_grid) returns :contact(contact) {
+    result == if sheet.is_duplicate(contact) { :certain } else { :clear }
+  } else {
+    result is not :certain
+  }
+
   sent = own_grid else return :clear
   draft = Draft.read(line, sent) else return :clear
-  draft.warning(sheet)
+  if not sheet.contacts.any(earlier => draft.could_become(earlier)) { return :clear }
+  if draft.received.text.size == 4 { :certain } else { :possible }
 }

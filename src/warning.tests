@@ -24,6 +24,22 @@ test "the warning ends at the first key that makes the contact new" {
   expect for_line(line, "FN31", sheet_with(rover)) == :clear
 }
 
+test "a line that Enter refuses isn't flagged, unless it can be finished as a duplicate" {
+  line = each(
+    "K1ABC/R 144 FN42 x",
+    "K1ABC/R 145 FN42",
+    "K1ABC/R 14 FN42",
+    "K1ABC/R 145",
+    "K1ABC/R 4",
+    "K1ABC/R 14 ",
+    "K1ABC/R 144 FN4 ",
+    "K1ABC/R FN42",
+  )
+  expect for_line(line, "FN31", sheet_with(rover)) == :clear
+}
+
+expect for_line(" K1ABC/R\t144  FN42 ", "FN31", sheet_with(rover)) == :certain
+
 test "nothing is flagged after the operator's own move, or before there's a grid" {
   line = each("K1ABC/R", "K1ABC/R 144 FN42")
   expect for_line(line, "FN32", sheet_with(rover)) == :clear
