@@ -1,7 +1,10 @@
 // Warns of a duplicate while its line is still being typed.
 
-import ./contact { Band, Call, Contact, Grid, parse_call, spells }
+part proofs/warning
+
+import ./contact { Band, Call, Contact, Grid, names_are_words, parse_call, spells }
 import ./entry { is_line_for }
+import ./proofs/words as word_lemmas
 import ./sheet { Sheet }
 
 // `possible` means that the line could be finished as a duplicate, and `certain` that it is one.
@@ -40,32 +43,19 @@ fn Draft.could_become(self, contact: Contact) -> Bool {
     and @received.could_become(contact.received)
 }
 
-// Whether the line's word at this index agrees with the name, as far as it has been typed.
-spec fn agrees(line: [u8], index: Size, name: [u8]) -> Bool {
-  words = line.word_list()
-  word = words.get(index) else return true
-  if index == words.size - 1 and line.last() is some(end) and not end.is_space() {
-    word.size <= name.size and spells(word, name[..word.size])
-  } else {
-    spells(word, name)
-  }
-}
-
-// Whether the line has this contact's call, and then any part of its band and received grid.
-spec fn is_start_of(line: [u8], contact: Contact) -> Bool {
-  words = line.word_list()
-  1 <= words.size <= 3
-    and spells(words[0], contact.call)
-    and (agrees(line, 1, contact.band.label)
-      or any name in contact.band.other_names { agrees(line, 1, name) })
-    and agrees(line, 2, contact.received)
+// Whether the line has this contact's call, and typing on could make it that contact's line.
+spec fn can_finish(line: [u8], contact: Contact) -> Bool {
+  opaque
+  line.word_list() is [call, ..]
+    and spells(call, contact.call)
+    and any rest: List<u8> { is_line_for(line + rest, contact) }
 }
 
 pub fn for_line(line: Str, own_grid: Grid?, sheet: Sheet) -> Warning {
   // No duplicate goes unannounced, however little of its band and grid has been typed. Nor is a
   // good contact scared off: a warning needs a duplicate that the line could become.
   claim (result is not :clear)
-    == any earlier in sheet.contacts { own_grid == earlier.sent and is_start_of(line, earlier) }
+    == any earlier in sheet.contacts { own_grid == earlier.sent and can_finish(line, earlier) }
 
   // Only a whole line is certain.
   claim (result is :certain)
@@ -76,6 +66,12 @@ pub fn for_line(line: Str, own_grid: Grid?, sheet: Sheet) -> Warning {
     result == if sheet.is_duplicate(contact) { :certain } else { :clear }
   } else {
     result is not :certain
+  }
+
+  prove every earlier in sheet.contacts {
+    can_finish(line, earlier) == is_start_of(line, earlier)
+  } by {
+    starts_can_be_finished(line, earlier)
   }
 
   sent = own_grid else return :clear

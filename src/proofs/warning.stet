@@ -1,0 +1,90 @@
+part of warning
+
+// Whether the line's word at this index agrees with the name, as far as it has been typed.
+spec fn agrees(line: [u8], index: Size, name: [u8]) -> Bool {
+  words = line.word_list()
+  word = words.get(index) else return true
+  if index == words.size - 1 and word_lemmas.ends_in_word(line) {
+    word.size <= name.size and spells(word, name[..word.size])
+  } else {
+    spells(word, name)
+  }
+}
+
+// Whether the line has this contact's call, and then any part of its band and received grid.
+spec fn is_start_of(line: [u8], contact: Contact) -> Bool {
+  words = line.word_list()
+  1 <= words.size <= 3
+    and spells(words[0], contact.call)
+    and (agrees(line, 1, contact.band.label)
+      or any name in contact.band.other_names { agrees(line, 1, name) })
+    and agrees(line, 2, contact.received)
+}
+
+proof fn starts_can_be_finished(line: [u8], contact: Contact) {
+  claim can_finish(line, contact) == is_start_of(line, contact)
+
+  if can_finish(line, contact) {
+    prove every rest: List<u8> {
+      if is_line_for(line + rest, contact) { is_start_of(line, contact) }
+    } by {
+      if is_line_for(line + rest, contact) { prefix_is_start(line, rest, contact) }
+    }
+  }
+
+  if is_start_of(line, contact) {
+    prove every name in [contact.band.label] + contact.band.other_names {
+      if agrees(line, 1, name) { can_finish(line, contact) }
+    } by {
+      if agrees(line, 1, name) { finish(line, name, contact) }
+    }
+  }
+}
+
+proof fn prefix_is_start(line: [u8], rest: [u8], contact: Contact) {
+  require is_line_for(line + rest, contact)
+  require line.word_list() is [call, ..] and spells(call, contact.call)
+
+  claim is_start_of(line, contact)
+
+  if word_lemmas.ends_in_word(line) and rest.size > 0 and not rest[0].is_space() {
+    word_lemmas.joined_inside(line, rest)
+  } else {
+    word_lemmas.joined_apart(line, rest)
+  }
+}
+
+// Types what's missing of the band's name and of the grid.
+proof fn finish(line: [u8], name: [u8], contact: Contact) {
+  require is_start_of(line, contact) and agrees(line, 1, name)
+  require name == contact.band.label.bytes
+    or any other in contact.band.other_names { name == other.bytes }
+
+  claim can_finish(line, contact)
+
+  words = line.word_list()
+  grid = contact.received.bytes
+  names_are_words(contact.band)
+  prove word_lemmas.is_word(name) and spells(name, name)
+  prove word_lemmas.is_word(grid) and spells(grid, grid)
+  if words.size == 1 {
+    word_lemmas.word_added(line, name)
+    word_lemmas.word_added(line + [' '] + name, grid)
+    rest = [' '] + name + [' '] + grid
+    prove line + rest == line + [' '] + name + [' '] + grid
+    prove is_line_for(line + rest, contact)
+  } else if words.size == 2 {
+    missing = name[words[1].size..]
+    word_lemmas.word_extended(line, missing)
+    word_lemmas.word_added(line + missing, grid)
+    prove spells(words[1] + missing, name)
+    rest = missing + [' '] + grid
+    prove line + rest == line + missing + [' '] + grid
+    prove is_line_for(line + rest, contact)
+  } else {
+    rest = grid[words[2].size..]
+    word_lemmas.word_extended(line, rest)
+    prove spells(words[2] + rest, grid)
+    prove is_line_for(line + rest, contact)
+  }
+}
