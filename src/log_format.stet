@@ -4,7 +4,7 @@
 //     2027-01-16T19:02:11Z K1ABC/R 144 FN31 FN42
 
 import time
-import ./contact { Contact, parse_band, parse_call, parse_grid }
+import ./contact { Contact, parse_band, parse_call, parse_grid, spells, spells_band }
 import ./sheet { Sheet }
 
 // Ends a line that a crash cut short, so that it's skipped from then on without being removed.
@@ -23,12 +23,75 @@ pub DamagedLine is Shown {
   }
 }
 
+// Whether the line is a time and then this contact's fields.
+spec fn records(line: [u8], contact: Contact) -> Bool {
+  is_utf8(line)
+    and line.word_list() is [logged_at, call, band, sent, received]
+    and time.is_valid_timestamp(logged_at)
+    and spells(call, contact.call)
+    and spells_band(band, contact.band)
+    and spells(sent, contact.sent)
+    and spells(received, contact.received)
+}
+
+spec fn is_contact(line: [u8]) -> Bool {
+  any contact: Contact { records(line, contact) }
+}
+
+spec fn is_blank(line: [u8]) -> Bool {
+  every c in line { c.is_space() }
+}
+
+spec fn is_damaged(line: [u8]) -> Bool {
+  not (is_blank(line) or is_contact(line) or line.trim_end().ends_with(unfinished_mark))
+}
+
+// Whether the lines record just these contacts, in this order.
+spec fn record_all(lines: [List<u8>], contacts: [Contact]) -> Bool {
+  contact_lines = lines.filter(line => is_contact(line))
+  contact_lines.size == contacts.size
+    and every i, contact in contacts { records(contact_lines[i], contact) }
+}
+
+// What follows the last line break may have been cut short, so it never counts as damage.
+spec fn is_readable(log: [u8]) -> Bool {
+  lines = log.parts('\n')
+  every line in lines[..lines.size - 1] { not is_damaged(line) }
+}
+
+spec fn ending_of(log: [u8]) -> Ending {
+  lines = log.parts('\n')
+  last = lines[lines.size - 1]
+  if is_blank(last) {
+    :line_break
+  } else if is_contact(last) {
+    :whole_contact
+  } else {
+    :unfinished_line
+  }
+}
+
+// Whether the log has no damaged line, holds just these contacts, and ends in this way.
+pub spec fn holds(log: [u8], contacts: [Contact], ending: Ending) -> Bool {
+  is_readable(log) and record_all(log.parts('\n'), contacts) and ending == ending_of(log)
+}
+
 pub fn read(log: [u8]) -> Contents {
+  claim succeeds == is_readable(log)
+  claim if succeeds { holds(log, result.sheet.contacts, result.ending) }
+  claim if fails DamagedLine { number } {
+    log.parts('\n').find_where(line => is_damaged(line)) == number - 1
+  }
+
   var sheet = Sheet(), ending = Ending.line_break
   lines = log.split('\n').list()
-  for index, bytes in lines {
-    line = bytes.trim()
-    if line.is_empty() { continue }
+  for index, line in lines {
+    invariant record_all(log.parts('\n')[..index], sheet.contacts)
+    invariant every i in 0..min(index, lines.size - 1) { not is_damaged(lines[i]) }
+    invariant ending == if index == lines.size { ending_of(log) } else { :line_break }
+
+    prove log.parts('\n')[..index + 1] == log.parts('\n')[..index] + [line]
+    if line.trim().is_empty() { continue }
 
     is_last = index == lines.size - 1
     if parse_line(line) is some(contact) {
@@ -36,7 +99,7 @@ pub fn read(log: [u8]) -> Contents {
       if is_last { ending = :whole_contact }
     } else if is_last {
       ending = :unfinished_line
-    } else if not bytes.trim_end().ends_with(unfinished_mark) {
+    } else if not line.trim_end().ends_with(unfinished_mark) {
       fail DamagedLine { number: index + 1 }
     }
   }
@@ -45,6 +108,8 @@ pub fn read(log: [u8]) -> Contents {
 }
 
 fn parse_line(line: [u8]) -> Contact? {
+  claim every contact: Contact { (result == contact) == records(line, contact) }
+
   text = try line.utf8()
   [logged_at, call, band, sent, received] = text.words().list() else return none
   _ = try time.parse(logged_at)
