@@ -3,8 +3,13 @@
 //
 //     2027-01-16T19:02:11Z K1ABC/R 144 FN31 FN42
 
+part proofs/log_format
+
 import time
-import ./contact { Contact, parse_band, parse_call, parse_grid, spells, spells_band }
+import ./contact {
+  Contact, names_are_words, parse_band, parse_call, parse_grid, spells, spells_band,
+}
+import ./proofs/words as word_lemmas
 import ./sheet { Sheet }
 
 // Ends a line that a crash cut short, so that it's skipped from then on without being removed.
@@ -42,12 +47,20 @@ spec fn is_blank(line: [u8]) -> Bool {
   every c in line { c.is_space() }
 }
 
+spec fn is_marked(line: [u8]) -> Bool {
+  any end in 0..=line.size {
+    line[..end].ends_with(unfinished_mark) and is_blank(line[end..])
+  }
+}
+
 spec fn is_damaged(line: [u8]) -> Bool {
-  not (is_blank(line) or is_contact(line) or line.trim_end().ends_with(unfinished_mark))
+  not (is_blank(line) or is_contact(line) or is_marked(line))
 }
 
 // Whether the lines record just these contacts, in this order.
 spec fn record_all(lines: [List<u8>], contacts: [Contact]) -> Bool {
+  opaque
+
   contact_lines = lines.filter(line => is_contact(line))
   contact_lines.size == contacts.size
     and every i, contact in contacts { records(contact_lines[i], contact) }
@@ -90,7 +103,7 @@ pub fn read(log: [u8]) -> Contents {
     invariant every i in 0..min(index, lines.size - 1) { not is_damaged(lines[i]) }
     invariant ending == if index == lines.size { ending_of(log) } else { :line_break }
 
-    prove log.parts('\n')[..index + 1] == log.parts('\n')[..index] + [line]
+    proof next_line(log.parts('\n'), index, sheet.contacts)
     if line.trim().is_empty() { continue }
 
     is_last = index == lines.size - 1
@@ -99,12 +112,18 @@ pub fn read(log: [u8]) -> Contents {
       if is_last { ending = :whole_contact }
     } else if is_last {
       ending = :unfinished_line
-    } else if not line.trim_end().ends_with(unfinished_mark) {
+    } else if not has_mark(line) {
       fail DamagedLine { number: index + 1 }
     }
   }
 
   Contents { sheet, ending }
+}
+
+fn has_mark(line: [u8]) -> Bool {
+  claim result == is_marked(line)
+
+  line.trim_end().ends_with(unfinished_mark)
 }
 
 fn parse_line(line: [u8]) -> Contact? {
@@ -125,12 +144,27 @@ fn parse_line(line: [u8]) -> Contact? {
 
 // Returns the text that adds a contact to a log with this ending.
 pub fn addition(ending: Ending, contact: Contact, now: Moment) -> Text {
+  // The contact reads back, after all the earlier ones, and nothing else is gained or lost.
+  claim every log: List<u8>, contacts: List<Contact> {
+    if holds(log, contacts, ending) { holds(log + result, contacts + [contact], :line_break) }
+  }
+
   opening = match ending {
     :line_break => ""
     :whole_contact => "\n"
     :unfinished_line => "{unfinished_mark}\n"
   }
 
+  line = format_line(contact, now)
+  proof line_added(ending, opening, line, contact)
+  "{opening}{line}\n"
+}
+
+fn format_line(contact: Contact, now: Moment) -> Text {
+  claim records(result, contact) and not result.has('\n')
+
   logged_at = time.Timestamp.of(now).format_fixed(0)
-  "{opening}{logged_at} {contact.call} {contact.band.label} {contact.sent} {contact.received}\n"
+  proof time.timestamp_round_trip(time.seconds_and_nanos(now).0, [], 0)
+  proof fields_read_back(logged_at, contact)
+  "{logged_at} {contact.call} {contact.band.label} {contact.sent} {contact.received}"
 }

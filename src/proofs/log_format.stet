@@ -1,0 +1,169 @@
+part of log_format
+
+proof fn fields_read_back(logged_at: [u8], contact: Contact) {
+  require word_lemmas.is_word(logged_at)
+
+  spec with_call = logged_at + [' '] + contact.call.bytes
+  spec with_band = with_call + [' '] + contact.band.label.bytes
+  spec with_sent = with_band + [' '] + contact.sent.bytes
+  spec line = with_sent + [' '] + contact.received.bytes
+  claim line.word_list() == [
+    logged_at,
+    contact.call.bytes,
+    contact.band.label.bytes,
+    contact.sent.bytes,
+    contact.received.bytes,
+  ]
+  claim not line.has('\n')
+  claim spells_band(contact.band.label, contact.band)
+
+  names_are_words(contact.band)
+  word_lemmas.one_word(logged_at)
+  word_lemmas.word_added(logged_at, contact.call)
+  word_lemmas.word_added(with_call, contact.band.label)
+  word_lemmas.word_added(with_band, contact.sent)
+  word_lemmas.word_added(with_sent, contact.received)
+}
+
+// More text only changes the last line, and adds lines after it.
+proof fn last_line_extended(log: [u8], more: [u8]) {
+  decreases log.size
+
+  spec lines = log.parts('\n')
+  claim (log + more).parts('\n')
+    == lines[..lines.size - 1] + (lines[lines.size - 1] + more).parts('\n')
+  claim not lines[lines.size - 1].has('\n')
+
+  end = log.find_or_end('\n')
+  if end < log.size {
+    last_line_extended(log[end + 1..], more)
+    prove log + more == log[..end] + ['\n'] + (log[end + 1..] + more)
+    parts_join(log[..end], '\n', log[end + 1..] + more)
+  }
+}
+
+proof fn line_recorded(lines: [List<u8>], contacts: [Contact], line: [u8], contact: Contact) {
+  require record_all(lines, contacts), records(line, contact)
+
+  claim record_all(lines + [line], contacts + [contact])
+
+  prove is_contact(line)
+}
+
+proof fn line_skipped(lines: [List<u8>], contacts: [Contact], line: [u8]) {
+  require not is_contact(line)
+
+  claim record_all(lines + [line], contacts) == record_all(lines, contacts)
+}
+
+proof fn next_line(lines: [List<u8>], at: Size, contacts: [Contact]) {
+  require at < lines.size and record_all(lines[..at], contacts)
+
+  claim if not is_contact(lines[at]) { record_all(lines[..at + 1], contacts) }
+  claim every contact: Contact {
+    if records(lines[at], contact) { record_all(lines[..at + 1], contacts + [contact]) }
+  } by {
+    if records(lines[at], contact) { line_recorded(lines[..at], contacts, lines[at], contact) }
+  }
+
+  prove lines[..at + 1] == lines[..at] + [lines[at]]
+
+  if not is_contact(lines[at]) { line_skipped(lines[..at], contacts, lines[at]) }
+}
+
+proof fn blank_is_skipped(blank: [u8]) {
+  require is_blank(blank)
+
+  claim blank.word_list().is_empty() and not is_contact(blank)
+}
+
+proof fn marked_is_skipped(line: [u8]) {
+  spec marked = line + unfinished_mark.bytes
+  claim not is_contact(marked) and not is_damaged(marked)
+
+  prove marked == line + [' '] + unfinished_mark.bytes[1..]
+  word_lemmas.word_added(line, unfinished_mark.bytes[1..])
+  prove marked[..marked.size].ends_with(unfinished_mark) and is_blank(marked[marked.size..])
+}
+
+// On a log whose last line is blank, a contact's line can follow at once.
+proof fn added_after_blank(log: [u8], contacts: [Contact], line: [u8], contact: Contact) {
+  require holds(log, contacts, :line_break), records(line, contact), not line.has('\n')
+
+  claim holds(log + line + ['\n'], contacts + [contact], :line_break)
+
+  lines = log.parts('\n')
+  earlier = lines[..lines.size - 1]
+  last = lines[lines.size - 1]
+  prove lines == earlier + [last]
+  last_line_extended(log, line)
+  parts_one(last + line, '\n')
+  parts_join(log + line, '\n', [])
+  prove (log + line + ['\n']).parts('\n') == earlier + [last + line] + [[]]
+
+  blank_is_skipped(last)
+  word_lemmas.joined_apart(last, line)
+  utf8_ascii(last)
+  utf8_join(last, line)
+  prove records(last + line, contact)
+
+  line_skipped(earlier, contacts, last)
+  line_recorded(earlier, contacts, last + line, contact)
+  blank_is_skipped([])
+  line_skipped(earlier + [last + line], contacts + [contact], [])
+}
+
+proof fn whole_contact_ended(log: [u8], contacts: [Contact]) {
+  require holds(log, contacts, :whole_contact)
+
+  claim holds(log + ['\n'], contacts, :line_break)
+
+  parts_join(log, '\n', [])
+  blank_is_skipped([])
+  line_skipped(log.parts('\n'), contacts, [])
+}
+
+proof fn unfinished_line_ended(log: [u8], contacts: [Contact]) {
+  require holds(log, contacts, :unfinished_line)
+
+  claim holds(log + unfinished_mark.bytes + ['\n'], contacts, :line_break)
+
+  lines = log.parts('\n')
+  earlier = lines[..lines.size - 1]
+  last = lines[lines.size - 1]
+  marked = last + unfinished_mark.bytes
+  prove lines == earlier + [last]
+  last_line_extended(log, unfinished_mark)
+  parts_one(marked, '\n')
+  parts_join(log + unfinished_mark.bytes, '\n', [])
+  prove (log + unfinished_mark.bytes + ['\n']).parts('\n') == earlier + [marked] + [[]]
+
+  marked_is_skipped(last)
+  line_skipped(earlier, contacts, last)
+  line_skipped(earlier, contacts, marked)
+  blank_is_skipped([])
+  line_skipped(earlier + [marked], contacts, [])
+}
+
+proof fn line_added(ending: Ending, opening: [u8], line: [u8], contact: Contact) {
+  require records(line, contact), not line.has('\n')
+  require match ending {
+    :line_break => opening.is_empty()
+    :whole_contact => opening == ['\n']
+    :unfinished_line => opening == unfinished_mark.bytes + ['\n']
+  }
+
+  claim every log: List<u8>, contacts: List<Contact> {
+    if holds(log, contacts, ending) {
+      holds(log + (opening + line + ['\n']), contacts + [contact], :line_break)
+    }
+  } by {
+    if holds(log, contacts, ending) {
+      if ending is :whole_contact { whole_contact_ended(log, contacts) }
+      if ending is :unfinished_line { unfinished_line_ended(log, contacts) }
+      prove holds(log + opening, contacts, :line_break)
+      added_after_blank(log + opening, contacts, line, contact)
+      prove log + (opening + line + ['\n']) == log + opening + line + ['\n']
+    }
+  }
+}
