@@ -86,6 +86,8 @@ spec fn ending_of(log: [u8]) -> Ending {
 
 // Whether the log has no damaged line, holds just these contacts, and ends in this way.
 pub spec fn holds(log: [u8], contacts: [Contact], ending: Ending) -> Bool {
+  opaque
+
   is_readable(log) and record_all(log.parts('\n'), contacts) and ending == ending_of(log)
 }
 
@@ -120,6 +122,21 @@ pub fn read(log: [u8]) -> Contents {
   Contents { sheet, ending }
 }
 
+// A sheet that's been kept in step with a log has the contacts and the score of a fresh reading.
+pub proof fn same_as_afresh(log: [u8], sheet: Sheet, ending: Ending) {
+  require log.size <= Size.max_items() and holds(log, sheet.contacts, ending)
+
+  claim if read(log) returns fresh {
+    fresh.sheet.contacts == sheet.contacts
+      and fresh.sheet.points() == sheet.points()
+      and fresh.sheet.multipliers() == sheet.multipliers()
+  }
+
+  if read(log) returns fresh {
+    one_reading(log.parts('\n'), fresh.sheet.contacts, sheet.contacts)
+  }
+}
+
 fn has_mark(line: [u8]) -> Bool {
   claim result == is_marked(line)
 
@@ -142,12 +159,46 @@ fn parse_line(line: [u8]) -> Contact? {
   }
 }
 
+spec fn opening_for(ending: Ending) -> [u8] {
+  match ending {
+    :line_break => []
+    :whole_contact => ['\n']
+    :unfinished_line => unfinished_mark.bytes + ['\n']
+  }
+}
+
+pub spec fn is_addition(text: [u8], ending: Ending, contact: Contact) -> Bool {
+  any line: List<u8> {
+    records(line, contact) and not line.has('\n') and text == opening_for(ending) + line + ['\n']
+  }
+}
+
+// An added contact reads back after all the earlier ones, and nothing else is gained or lost.
+pub proof fn reads_back(
+  log: [u8],
+  contacts: [Contact],
+  ending: Ending,
+  text: [u8],
+  contact: Contact,
+) {
+  require holds(log, contacts, ending) and is_addition(text, ending, contact)
+
+  claim holds(log + text, contacts + [contact], :line_break)
+
+  prove every line: List<u8> {
+    if records(line, contact) and not line.has('\n') {
+      holds(log + (opening_for(ending) + line + ['\n']), contacts + [contact], :line_break)
+    }
+  } by {
+    if records(line, contact) and not line.has('\n') {
+      line_added(log, contacts, ending, line, contact)
+    }
+  }
+}
+
 // Returns the text that adds a contact to a log with this ending.
 pub fn addition(ending: Ending, contact: Contact, now: Moment) -> Text {
-  // The contact reads back, after all the earlier ones, and nothing else is gained or lost.
-  claim every log: List<u8>, contacts: List<Contact> {
-    if holds(log, contacts, ending) { holds(log + result, contacts + [contact], :line_break) }
-  }
+  claim is_addition(result, ending, contact)
 
   opening = match ending {
     :line_break => ""
@@ -156,7 +207,7 @@ pub fn addition(ending: Ending, contact: Contact, now: Moment) -> Text {
   }
 
   line = format_line(contact, now)
-  proof line_added(ending, opening, line, contact)
+  prove "{opening}{line}\n".bytes == opening_for(ending) + line.bytes + ['\n']
   "{opening}{line}\n"
 }
 

@@ -4,7 +4,7 @@
 import io
 import ./contact { Contact }
 import ./log_format
-import ./sheet { Outcome, Sheet }
+import ./sheet { Outcome, Sheet, repeats }
 
 pub type Logbook {
   path: Path,
@@ -12,16 +12,39 @@ pub type Logbook {
   ending: log_format.Ending = :line_break,
   // This is none after a turn that failed, so that the next one trusts only the file.
   bookmark: io.Bookmark? = none,
+  // The file as it was last read, and what has been added to it since.
+  pub readonly text: ProofOnly<List<u8>> = proof_only([]),
+}
+  claim log_format.holds(@text, @sheet.contacts, @ending)
+  claim every method { @path == old @path }
+
+// Whether there was one turn at the file, which found this text. That's what was known before if
+// the file hadn't changed, and otherwise what was read.
+spec fn was_found(path: Path, known: [u8], text: [u8]) -> Bool {
+  io.open_appender.calls.size == 1 and any io.open_appender(_, _, _, _) returned turn {
+    turn.file.name == path.display()
+      and if turn.change is :same {
+        text == known
+      } else {
+        any io.File.read_all(file, _) returned found {
+          file.name == path.display() and text == found
+        }
+      }
+  }
 }
 
 // Creates the file if it's missing.
 pub fn Logbook.open(path: Path) -> Logbook {
+  claim if succeeds { result.path == path and was_found(path, [], result.text) }
+
   var logbook = Logbook { path }
   logbook.refresh()
   logbook
 }
 
 pub fn Logbook.refresh(edit self) {
+  claim if succeeds { was_found(@path, old @text, @text) } else { @bookmark is none }
+
   turn = @take_turn()
   @bookmark = (take turn).into_bookmark()
 }
@@ -30,11 +53,32 @@ pub fn Logbook.add(edit self, contact: Contact) -> Outcome {
   // A contact isn't reported as logged until it's on the disk.
   claim if succeeds { io.Appender.add returned _ and io.Appender.sync returned _ }
   claim before io.Appender.sync(_) { io.Appender.add returned _ }
+  claim io.Appender.add.calls.size <= 1
+
+  // The text is the file as it was found, and then what was written, which is just this contact.
+  claim if succeeds {
+    any io.Appender.add(_, added) returned _ {
+      @text.ends_with(added)
+        and was_found(@path, old @text, @text[..@text.size - added.size])
+        and any ending: log_format.Ending { log_format.is_addition(added, ending, contact) }
+    }
+  }
+
+  // The contact is the log's last, and is judged against all the others.
+  claim if succeeds {
+    @sheet.contacts.last() == contact
+      and (result is :duplicate) == repeats(@sheet.contacts[..@sheet.contacts.size - 1], contact)
+  }
+
+  claim if fails { @bookmark is none }
 
   var turn = @take_turn()
-  turn.add(log_format.addition(@ending, contact, Clock.now()))
+  addition = log_format.addition(@ending, contact, Clock.now())
+  proof log_format.reads_back(@text, @sheet.contacts, @ending, addition, contact)
+  turn.add(addition)
   turn.sync()
-  @ending = :line_break
+  prove turn.added == addition.bytes
+  (@text, @ending) = (proof_only(@text + turn.added), :line_break)
   @bookmark = turn.into_bookmark()
   @sheet.add(contact)
 }
@@ -42,8 +86,9 @@ pub fn Logbook.add(edit self, contact: Contact) -> Outcome {
 fn Logbook.take_turn(edit self) -> io.Appender {
   turn = io.open_appender(@path, @bookmark.take())
   if turn.change is not :same {
-    log_format.Contents { sheet, ending } = log_format.read(turn.file.read_all())
-    (@sheet, @ending) = (sheet, ending)
+    found = turn.file.read_all()
+    log_format.Contents { sheet, ending } = log_format.read(found)
+    (@text, @sheet, @ending) = (proof_only(found), sheet, ending)
     if @ending is :unfinished_line {
       Log.line("the log's last line is unfinished, and doesn't count")
     }

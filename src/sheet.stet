@@ -3,7 +3,7 @@
 import ./contact { Band, Contact, Grid }
 
 // The spec's rule for a duplicate.
-spec fn repeats(earlier: [Contact], contact: Contact) -> Bool {
+pub spec fn repeats(earlier: [Contact], contact: Contact) -> Bool {
   any other in earlier {
     other.call == contact.call
       and other.band == contact.band

@@ -145,25 +145,31 @@ proof fn unfinished_line_ended(log: [u8], contacts: [Contact]) {
   line_skipped(earlier + [marked], contacts, [])
 }
 
-proof fn line_added(ending: Ending, opening: [u8], line: [u8], contact: Contact) {
-  require records(line, contact), not line.has('\n')
-  require match ending {
-    :line_break => opening.is_empty()
-    :whole_contact => opening == ['\n']
-    :unfinished_line => opening == unfinished_mark.bytes + ['\n']
-  }
+proof fn line_added(log: [u8], contacts: [Contact], ending: Ending, line: [u8], contact: Contact) {
+  require holds(log, contacts, ending), records(line, contact), not line.has('\n')
 
-  claim every log: List<u8>, contacts: List<Contact> {
-    if holds(log, contacts, ending) {
-      holds(log + (opening + line + ['\n']), contacts + [contact], :line_break)
-    }
-  } by {
-    if holds(log, contacts, ending) {
-      if ending is :whole_contact { whole_contact_ended(log, contacts) }
-      if ending is :unfinished_line { unfinished_line_ended(log, contacts) }
-      prove holds(log + opening, contacts, :line_break)
-      added_after_blank(log + opening, contacts, line, contact)
-      prove log + (opening + line + ['\n']) == log + opening + line + ['\n']
-    }
-  }
+  spec opening = opening_for(ending)
+  claim holds(log + (opening + line + ['\n']), contacts + [contact], :line_break)
+
+  if ending is :whole_contact { whole_contact_ended(log, contacts) }
+  if ending is :unfinished_line { unfinished_line_ended(log, contacts) }
+  prove holds(log + opening, contacts, :line_break)
+  added_after_blank(log + opening, contacts, line, contact)
+  prove log + (opening + line + ['\n']) == log + opening + line + ['\n']
+}
+
+proof fn one_contact(line: [u8], a: Contact, b: Contact) {
+  require records(line, a) and records(line, b)
+
+  claim a == b
+}
+
+proof fn one_reading(lines: [List<u8>], a: [Contact], b: [Contact]) {
+  require record_all(lines, a) and record_all(lines, b)
+
+  claim a == b
+
+  contact_lines = lines.filter(line => is_contact(line))
+  prove a.size == b.size
+  prove every i in 0..a.size { a[i] == b[i] } by { one_contact(contact_lines[i], a[i], b[i]) }
 }
