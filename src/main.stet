@@ -4,7 +4,20 @@ import system
 import terminal
 import ./entry
 import ./keyboard
+import ./logbook { Logbook }
 import ./session { Session }
+
+// The log is only ever read or added to, and only an entry adds to it.
+claim never uses files except [
+  files.read,
+  io.open_appender,
+  io.Appender.add,
+  io.Appender.sync,
+  io.Appender.into_bookmark,
+]
+
+claim never uses io.Appender.add except [Logbook.add]
+claim never uses Logbook.add except [Session.run]
 
 // Logs contest contacts, warns of duplicates and keeps the score. Once it's running, type :help.
 data Options {
@@ -20,7 +33,7 @@ fn run_plain_lines(edit session: Session) -> u8 {
     number += 1
     typed = entry.parse(line.utf8_lossy(), session.own_grid) catch refusal {
       // The contacts that follow weren't made from the old grid, so they mustn't be logged from it.
-      if refusal is :bad_move { session.own_grid = none }
+      if refusal is :bad_move { session.forget_grid() }
 
       exit_code = io.report(1, "rover: line {number}: {system.unquoted_line(refusal.message())}")
       continue

@@ -1,15 +1,24 @@
 // Carries out the operator's entries, and prints their results.
 
+import io
 import ./calls
 import ./contact { Contact, Grid }
 import ./entry { Entry }
 import ./logbook { Logbook }
 import ./sheet { Outcome, Sheet }
 
-pub type Session { pub readonly logbook: Logbook, pub own_grid: Grid? }
+pub type Session { pub readonly logbook: Logbook, pub readonly own_grid: Grid? }
 
 // Opens the log, and carries on from the grid that its last contact was sent from.
 pub fn Session.start(path: Path) -> Session {
+  claim if succeeds {
+    result.own_grid == result.logbook.sheet.contacts.last()?.sent
+  }
+
+  claim before summary(sheet) {
+    any Logbook.open(_) returned opened { sheet.contacts == opened.sheet.contacts }
+  }
+
   logbook = Logbook.open(path)
   own_grid = logbook.sheet.contacts.last()?.sent
   Console.print(summary(logbook.sheet))
@@ -24,8 +33,40 @@ pub fn Session.start(path: Path) -> Session {
   Session { logbook, own_grid }
 }
 
+// Contacts are then refused until the next move.
+pub fn Session.forget_grid(edit self) {
+  claim @own_grid is none
+
+  @own_grid = none
+}
+
 // Returns false if the operator has asked to leave.
 pub fn Session.run(edit self, typed: Entry) -> Bool {
+  proved require if typed is :contact(contact) { @own_grid == contact.sent }
+
+  claim @own_grid == if typed is :move(grid) { some(grid) } else { old @own_grid }
+
+  // The contact is logged once, and no other entry logs anything.
+  claim before Logbook.add(_, contact) { typed == :contact(contact) }
+  claim Logbook.add.calls.size <= 1
+
+  // An answer is only given once the contact is saved, or the log has been looked at again.
+  claim before Console.print(_) {
+    match typed {
+      :contact(_) => Logbook.add returned _
+      :score | :search(_) => Logbook.refresh returned _
+      :blank | :move(_) | :help | :quit => true
+    }
+  }
+
+  // The answer comes from the sheet as it then is.
+  claim if succeeds and typed is :score { io.printed() == "{summary(@logbook.sheet)}\n" }
+  claim if succeeds and typed is :contact(contact) {
+    any Logbook.add(_, _) returned outcome {
+      io.printed() == "{receipt(contact, outcome, @logbook.sheet)}\n"
+    }
+  }
+
   match typed {
     :blank => {}
     :contact(contact) => {
@@ -54,10 +95,15 @@ pub fn Session.run(edit self, typed: Entry) -> Bool {
 fn location(grid: Grid) -> Text { "You are in {grid}." }
 
 fn summary(sheet: Sheet) -> Text {
+  claim result.ends_with(score(sheet))
+
   "{sheet.contacts.size.with_noun("contact", "contacts")} in the log. {score(sheet)}"
 }
 
 fn receipt(contact: Contact, outcome: Outcome, sheet: Sheet) -> Text {
+  claim result.ends_with(": DUPE. {score(sheet)}") == (outcome is :duplicate)
+  claim result.ends_with(score(sheet))
+
   verdict = match outcome {
     :duplicate => "DUPE"
     :point => "ok"
@@ -68,6 +114,8 @@ fn receipt(contact: Contact, outcome: Outcome, sheet: Sheet) -> Text {
 }
 
 fn score(sheet: Sheet) -> Text {
+  claim result.bytes.starts_with("Score ".bytes + decimal_with_commas(sheet.score()) + " (".bytes)
+
   points = sheet.points().with_noun("point", "points")
   multipliers = sheet.multipliers().with_noun("mult", "mults")
   "Score {sheet.score().with_commas()} ({points} x {multipliers})"
