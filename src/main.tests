@@ -248,3 +248,108 @@ test "a last line that only lacks its line break counts, and isn't reported" wit
     expect logged() == ["K1ABC 144 FN31 FN42", "K1ABC 144 FN31 FN42"]
   })
 }
+
+// Each field has two values, so that contacts often collide.
+table Station | call: Str {
+  fixed       | "K1ABC"
+  rover       | "K1ABC/R"
+}
+
+table Square | grid: Str {
+  west       | "FN31"
+  east       | "FN42"
+}
+
+table Radio | typed: Str | band: Str {
+  vhf       | "2m"       | "144"
+  uhf       | "432"      | "432"
+}
+
+data Line { station: Station, radio: Radio, sent: Square, received: Square }
+
+type Step =
+  | work(Station, Radio, Square)
+  | move(Square)
+  | ask_score
+  | other_run_logs(Line)
+  | correct_first(Line, Editor)
+  | delete_first(Editor)
+  | tear_last_line
+  | lose_power
+
+type Steps = List<Step> where it.size <= 16
+
+fn Line.fields(self) -> Text {
+  "{@station.call} {@radio.band} {@sent.grid} {@received.grid}"
+}
+
+fn Line.typed(self) -> Text {
+  "{@station.call} {@radio.typed} {@received.grid}".lower_ascii()
+}
+
+fn text_of(log: [Line]) -> Text {
+  log.map(line => "2027-01-16T19:00:00Z {line.fields()}\n").join("")
+}
+
+fn recount(log: [Line]) -> Int {
+  Set.of(log).size * Set.of(log.map(line => (line.radio, line.received))).size
+}
+
+test "the logger agrees with a plain list, through moves, edits, other runs and power cuts" (
+  first: Line,
+  steps: Steps,
+) with scenarios {
+  with_tool(() => {
+    var log: List<Line> = [first], here = first.sent
+    write_file("log", text_of(log))
+    io.sync("log")
+    io.sync_parent("log")
+    var logger = start_command("log")
+    wait(1s)
+
+    for step in steps {
+      match step {
+        :work(station, radio, received) => {
+          line = Line { station, radio, sent: here, received }
+          printed = reply(logger, line.typed())
+          expect printed.contains("DUPE") == log.has(line)
+          log.push(line)
+          expect printed.starts_with("#{log.size} ") and printed.contains("Score {recount(log)} (")
+        }
+        :move(square) => {
+          here = square
+          expect reply(logger, ":grid {square.grid}") == "You are in {square.grid}.\n"
+        }
+        :ask_score => expect reply(logger, ":score").contains("Score {recount(log)} (")
+        :other_run_logs(line) => {
+          input = ":grid {line.sent.grid}\n{line.typed()}"
+          expect run_command("log", input: input).stdout.contains("DUPE") == log.has(line)
+          log.push(line)
+        }
+        :correct_first(line, editor) => {
+          log[0] = line
+          editor.save(text_of(log))
+          io.sync("log")
+        }
+        :delete_first(editor) => if log.size > 1 {
+          log.remove(0)
+          editor.save(text_of(log))
+          io.sync("log")
+        }
+        :tear_last_line => if io.read_text("log").ends_with("\n") {
+          io.open_to_write("log").add(first_line[..first_line.size - 2])
+        }
+        :lose_power => {
+          power_loss()
+          here = log[log.size - 1].sent
+          logger = start_command("log")
+          wait(1s)
+          expect logger.stdout().contains("Score {recount(log)} (")
+        }
+      }
+
+      whole = logged().filter(line => line.ends_with("FN31") or line.ends_with("FN42"))
+      expect whole == log.map(line => line.fields())
+    }
+  })
+}
