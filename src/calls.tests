@@ -39,3 +39,9 @@ test "a long listing says how many it leaves out" {
   expect listing(log_of(ten), "FN31", "A").size == 10
   expect listing(log_of("{ten} W1A W2A"), "FN31", "A")[10..] == ["  and 2 more"]
 }
+
+test "the count of matches that are left out has no limit" {
+  var calls = ""
+  for number in 0..500 { calls.add("K{number}A ") }
+  expect listing(log_of(calls), "FN31", "A")[10..] == ["  and 490 more"]
+}

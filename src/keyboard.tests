@@ -11,6 +11,7 @@ const earlier_contacts = """
   """
 const up = "\u{1b}[A"
 const left = "\u{1b}[D"
+const right = "\u{1b}[C"
 const backspace = "\u{7f}"
 const control_c = "\u{3}"
 const control_d = "\u{4}"
@@ -43,6 +44,14 @@ test "Tab completes a call from its beginning or from any part" with scenarios {
   })
 }
 
+test "Tab replaces just the call, after any spaces" with scenarios {
+  with_logger(logger => press(logger, "  yz\t", "FN31>   W2XYZ/R"))
+}
+
+test "Right accepts the suggestion of an earlier line" with scenarios {
+  with_logger(logger => press(logger, "W2{right}\r", "#4 W2XYZ/R 50 FN20 from FN31: DUPE"))
+}
+
 test "Tab lists several matches, and goes on to choose one" with scenarios {
   with_logger(logger => {
     press(logger, "bc\t", "K1XBC  K1ABC")
@@ -54,6 +63,10 @@ expect complete(
   [Contact { call: "K1ABC", band: :mhz50, sent: "FN31", received: "FN42" }],
   "W1AW K",
 ).candidates.is_empty()
+
+// README.md promises these colors, and they can also be told apart with no color.
+expect possible_dupe.color == :yellow and possible_dupe.underline and not possible_dupe.reverse
+expect certain_dupe.color == :red and certain_dupe.reverse
 
 // Types the keys, and waits for the text to be shown in this style.
 fn press_for_style(logger: HostProcess, keys: Str, text: Str, style: tui.Style) {
@@ -123,6 +136,24 @@ test "the prompt follows a move, Ctrl-C drops a line, and Ctrl-D or :quit leaves
     logger.type_text(each(control_d, ":quit\r"))
     expect logger.wait_for_exit(1s) == 0
     expect read_file("log") == earlier_contacts
+  })
+}
+
+test "a signal ends the logger, and the half-typed line isn't logged" with scenarios {
+  with_logger(logger => {
+    press(logger, "N3DEF 144 FN43", "FN31> N3DEF 144 FN43")
+    logger.signal(:term)
+    expect logger.wait_for_exit(1s) == 143
+    expect read_file("log") == earlier_contacts
+  })
+}
+
+test "a new log prompts with no grid, and refuses a contact until there's one" with scenarios {
+  scenarios.run(main.main, autostart: false, () => {
+    logger = start_command("log", has_terminal: true)
+    press(logger, "", "FN31.\n>")
+    press(logger, "N3DEF 144 FN43\r", "set your own grid first")
+    expect read_file("log") == ""
   })
 }
 

@@ -15,6 +15,10 @@ import ./sheet { Sheet }
 // Ends a line that a crash cut short, so that it's skipped from then on without being removed.
 const unfinished_mark = " #unfinished"
 
+// After a power cut, an unfinished write may read as zeros. If the contact before it had no line
+// break, they follow that contact directly, and mustn't spoil it.
+const lost_bytes = ascii_set("\u{0}")
+
 // How the log ends. After a crash or a hand edit, its last line may have no line break. A contact
 // ends with a grid, whose size is fixed, so a part of one can't be taken for a whole one.
 pub type Ending = line_break | whole_contact | unfinished_line
@@ -30,8 +34,9 @@ pub DamagedLine is Shown {
 
 // Whether the line is a time and then this contact's fields.
 spec fn records(line: [u8], contact: Contact) -> Bool {
-  is_utf8(line)
-    and line.word_list() is [logged_at, call, band, sent, received]
+  text = line.trim_end_chars(lost_bytes)
+  is_utf8(text)
+    and text.word_list() is [logged_at, call, band, sent, received]
     and time.is_valid_timestamp(logged_at)
     and spells(call, contact.call)
     and spells_band(band, contact.band)
@@ -146,7 +151,7 @@ fn has_mark(line: [u8]) -> Bool {
 fn parse_line(line: [u8]) -> Contact? {
   claim every contact: Contact { (result == contact) == records(line, contact) }
 
-  text = try line.utf8()
+  text = try line.trim_end_chars(lost_bytes).utf8()
   [logged_at, call, band, sent, received] = text.words().list() else return none
   _ = try time.parse(logged_at)
   Contact {

@@ -44,6 +44,20 @@ test "logging carries on after two writes in a row were cut short anywhere" {
   expect read(log).sheet.contacts == expected + [fixed]
 }
 
+test "a write that a power cut turned to zeros doesn't spoil the contact before it" {
+  log = "{each(rover_line[..], rover_line.trim())}{"\u{0}".repeat(42)}"
+  expect read(log).sheet.contacts == [rover]
+  expect read(log + addition(read(log).ending, fixed, now)).sheet.contacts == [rover, fixed]
+}
+
+test "zeros in the middle of the log are reported, since contacts may have been lost there" {
+  zeros = "\u{0}".repeat(60)
+  kept = each(0, 10, rover_line.size - 1)
+  expect read("{rover_line}{rover_line[..kept]}{zeros}{rover_line[20..]}") fails DamagedLine {
+    number: 2,
+  }
+}
+
 test "adding to any readable log adds just that contact" (log: List<u8>) {
   before = read(log) catch _ { return }
   after = read(concat([log, addition(before.ending, rover, now)]))

@@ -1,6 +1,7 @@
 // These tests run the real main on a simulated machine.
 import io
 import tasks
+import time
 import server/scenarios {
   CommandResult, HostProcess, power_loss, read_file, run_command, start_command, wait, write_file,
 }
@@ -247,6 +248,64 @@ test "a last line that only lacks its line break counts, and isn't reported" wit
     expect run_command("log", input: "K1ABC 144 FN42").stderr == ""
     expect logged() == ["K1ABC 144 FN31 FN42", "K1ABC 144 FN31 FN42"]
   })
+}
+
+test "whatever fails, nothing that the log held is changed, however it ended" with scenarios {
+  (earlier, count) = each((first_line, 1), (first_line.trim(), 1), (second_line[..39], 0))
+  with_tool(() => {
+    write_file("log", earlier)
+    io.sync("log")
+    io.sync_parent("log")
+    var reported = 0
+    simulate(() => {
+      reported = run_command("log", input: ":grid FN31\nW2XYZ 144 FN42").stdout.count("#")
+    })
+
+    power_loss()
+    expect io.read("log").starts_with(earlier)
+    resumed = run_command("log", input: ":grid FN31\nW2XYZ 144 FN42")
+    expect resumed.exit_code == 0
+    expect resumed.stdout.ends_with("{(count + 1).with_noun("point", "points")} x 1 mult)\n")
+    if reported > 0 { expect resumed.stdout.contains("DUPE") }
+  })
+}
+
+test "a contact is logged with the time at which it was entered" with scenarios {
+  with_running_logger("", logger => {
+    _ = reply(logger, ":grid FN31")
+    wait(5m)
+    entered = Clock.now()
+    _ = reply(logger, "K1ABC 144 FN42")
+    logged_at = time.parse(io.read_text("log").cut(' ').0) else panic("the line has no time")
+    expect entered - 1s < logged_at < entered + 1s
+  })
+}
+
+test "a partial call is looked up from the grid that the operator has just moved to"
+    with scenarios {
+  with_running_logger(first_line, logger => {
+    _ = reply(logger, ":grid FN32")
+    expect reply(logger, "ABC") == "  K1ABC      not worked from this grid\n"
+  })
+}
+
+test "a refused line says why, leaves the operator's grid alone, and counts after :quit"
+    with scenarios {
+  (line, reason) = each(
+    ("KABC 144 FN42", "KABC isn't a call: use letters, digits and /, as in K1ABC/R"),
+    ("K1ABC 145 FN42", "145 isn't a band: use one such as 50, 144, 432 or 1.2G"),
+    ("K1ABC 144 FN42 x", "type a call, a band and a grid, as in K1ABC 144 FN42"),
+    (":scor", "the commands are :grid GRID, :score, :help and :quit"),
+  )
+  with_tool(() => {
+    ran = run_command("log", input: ":grid FN31\n{line}\nW2XYZ 50 FN20\n:quit")
+    expect (ran.exit_code, ran.stderr) == (1, "rover: line 2: {reason}\n")
+    expect logged() == ["W2XYZ 50 FN31 FN20"]
+  })
+}
+
+test ":help prints the help" with scenarios {
+  with_running_logger("", logger => expect reply(logger, ":help") == "{entry.help}\n")
 }
 
 // Each field has two values, so that contacts often collide.

@@ -81,6 +81,7 @@ proof fn marked_is_skipped(line: [u8]) {
   spec marked = line + unfinished_mark.bytes
   claim not is_contact(marked) and not is_damaged(marked)
 
+  prove marked.trim_end_chars(lost_bytes) == marked
   prove marked == line + [' '] + unfinished_mark.bytes[1..]
   word_lemmas.word_added(line, unfinished_mark.bytes[1..])
   prove marked[..marked.size].ends_with(unfinished_mark) and is_blank(marked[marked.size..])
@@ -102,9 +103,12 @@ proof fn added_after_blank(log: [u8], contacts: [Contact], line: [u8], contact: 
   prove (log + line + ['\n']).parts('\n') == earlier + [last + line] + [[]]
 
   blank_is_skipped(last)
-  word_lemmas.joined_apart(last, line)
+  text = line.trim_end_chars(lost_bytes)
+  prove (last + line).skip_back(lost_bytes) == last.size + text.size
+  prove (last + line).trim_end_chars(lost_bytes) == last + text
+  word_lemmas.joined_apart(last, text)
   utf8_ascii(last)
-  utf8_join(last, line)
+  utf8_join(last, text)
   prove records(last + line, contact)
 
   line_skipped(earlier, contacts, last)
