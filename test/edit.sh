@@ -1,0 +1,36 @@
+#!/bin/sh
+# Corrects one character of a call while the built program, $PROGRAM, is running. The log keeps its
+# size and its inode, so only the real disk's times can show that it has changed.
+set -eu
+
+# Waits up to 30 s for the program to print this text.
+await() {
+  for _ in $(seq 300); do
+    if grep -qF "$1" out; then return; fi
+    sleep 0.1
+  done
+  echo "expected $1, but got:"
+  cat out
+  exit 1
+}
+
+mkfifo keys
+: > out
+"$PROGRAM" contest.log < keys > out &
+logger=$!
+exec 3> keys
+
+printf ':grid FN31\nK1ABC 144 FN42\nK1ABD 144 FN42\n' >&3
+await '#2 K1ABD 144 FN42 from FN31: ok. Score 2 ('
+
+sleep 2  # Some disks keep times only this finely.
+printf D | dd of=contest.log bs=1 seek=25 conv=notrunc 2> /dev/null
+[ "$(grep -c ' K1ABD ' contest.log)" -eq 2 ]
+
+echo ':score' >&3
+await '2 contacts in the log. Score 1 ('
+echo 'K1ABC 144 FN42' >&3
+await '#3 K1ABC 144 FN42 from FN31: ok. Score 2 ('
+
+exec 3>&-
+wait "$logger"
