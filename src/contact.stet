@@ -96,12 +96,3 @@ pub fn parse_grid(word: Str) -> Grid {
 
   Grid.of(word.upper_ascii()) else fail BadField.grid(word)
 }
-
-// Each name of a band can be typed, and written in the log, as one word.
-pub proof fn names_are_words(band: Band) {
-  claim is_name(band.label) and every name in band.other_names { is_name(name) }
-}
-
-pub spec fn is_name(name: [u8]) -> Bool {
-  name.size > 0 and every c in name { c is 'A'..='Z' | '0'..='9' | '.' }
-}

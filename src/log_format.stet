@@ -6,9 +6,7 @@
 part proofs/log_format
 
 import time
-import ./contact {
-  Contact, names_are_words, parse_band, parse_call, parse_grid, spells, spells_band,
-}
+import ./contact { Contact, parse_band, parse_call, parse_grid, spells, spells_band }
 import ./proofs/words as word_lemmas
 import ./sheet { Sheet }
 
@@ -212,7 +210,6 @@ pub fn addition(ending: Ending, contact: Contact, now: Moment) -> Text {
   }
 
   line = format_line(contact, now)
-  prove "{opening}{line}\n".bytes == opening_for(ending) + line.bytes + ['\n']
   "{opening}{line}\n"
 }
 

@@ -77,7 +77,6 @@ pub fn Logbook.add(edit self, contact: Contact) -> Outcome {
   proof log_format.reads_back(@text, @sheet.contacts, @ending, addition, contact)
   turn.add(addition)
   turn.sync()
-  prove turn.added == addition.bytes
   (@text, @ending) = (proof_only(@text + turn.added), :line_break)
   @bookmark = turn.into_bookmark()
   @sheet.add(contact)

@@ -2,7 +2,7 @@
 
 part proofs/warning
 
-import ./contact { Band, Call, Contact, Grid, names_are_words, parse_call, spells }
+import ./contact { Band, Call, Contact, Grid, parse_call, spells }
 import ./entry { is_line_for }
 import ./proofs/words as word_lemmas
 import ./sheet { Sheet }

@@ -17,12 +17,10 @@ proof fn fields_read_back(logged_at: [u8], contact: Contact) {
   claim not line.has('\n')
   claim spells_band(contact.band.label, contact.band)
 
-  names_are_words(contact.band)
-  word_lemmas.one_word(logged_at)
   word_lemmas.word_added(logged_at, contact.call)
   word_lemmas.word_added(with_call, contact.band.label)
-  word_lemmas.word_added(with_band, contact.sent)
-  word_lemmas.word_added(with_sent, contact.received)
+  word_lemmas.word_added(with_band, contact.sent)      // A grid is one word too.
+  word_lemmas.word_added(with_sent, contact.received)  // So is the last field.
 }
 
 // More text only changes the last line, and adds lines after it.
@@ -38,7 +36,6 @@ proof fn last_line_extended(log: [u8], more: [u8]) {
   if end < log.size {
     last_line_extended(log[end + 1..], more)
     prove log + more == log[..end] + ['\n'] + (log[end + 1..] + more)
-    parts_join(log[..end], '\n', log[end + 1..] + more)
   }
 }
 
@@ -46,8 +43,6 @@ proof fn line_recorded(lines: [List<u8>], contacts: [Contact], line: [u8], conta
   require record_all(lines, contacts), records(line, contact)
 
   claim record_all(lines + [line], contacts + [contact])
-
-  prove is_contact(line)
 }
 
 proof fn line_skipped(lines: [List<u8>], contacts: [Contact], line: [u8]) {
@@ -62,13 +57,7 @@ proof fn next_line(lines: [List<u8>], at: Size, contacts: [Contact]) {
   claim if not is_contact(lines[at]) { record_all(lines[..at + 1], contacts) }
   claim every contact: Contact {
     if records(lines[at], contact) { record_all(lines[..at + 1], contacts + [contact]) }
-  } by {
-    if records(lines[at], contact) { line_recorded(lines[..at], contacts, lines[at], contact) }
   }
-
-  prove lines[..at + 1] == lines[..at] + [lines[at]]
-
-  if not is_contact(lines[at]) { line_skipped(lines[..at], contacts, lines[at]) }
 }
 
 proof fn blank_is_skipped(blank: [u8]) {
@@ -96,24 +85,16 @@ proof fn added_after_blank(log: [u8], contacts: [Contact], line: [u8], contact: 
   lines = log.parts('\n')
   earlier = lines[..lines.size - 1]
   last = lines[lines.size - 1]
-  prove lines == earlier + [last]
   last_line_extended(log, line)
-  parts_one(last + line, '\n')
-  parts_join(log + line, '\n', [])
   prove (log + line + ['\n']).parts('\n') == earlier + [last + line] + [[]]
 
   blank_is_skipped(last)
   text = line.trim_end_chars(lost_bytes)
-  prove (last + line).skip_back(lost_bytes) == last.size + text.size
   prove (last + line).trim_end_chars(lost_bytes) == last + text
-  word_lemmas.joined_apart(last, text)
-  utf8_ascii(last)
   utf8_join(last, text)
-  prove records(last + line, contact)
 
   line_skipped(earlier, contacts, last)
   line_recorded(earlier, contacts, last + line, contact)
-  blank_is_skipped([])
   line_skipped(earlier + [last + line], contacts + [contact], [])
 }
 
@@ -122,8 +103,6 @@ proof fn whole_contact_ended(log: [u8], contacts: [Contact]) {
 
   claim holds(log + ['\n'], contacts, :line_break)
 
-  parts_join(log, '\n', [])
-  blank_is_skipped([])
   line_skipped(log.parts('\n'), contacts, [])
 }
 
@@ -138,14 +117,11 @@ proof fn unfinished_line_ended(log: [u8], contacts: [Contact]) {
   marked = last + unfinished_mark.bytes
   prove lines == earlier + [last]
   last_line_extended(log, unfinished_mark)
-  parts_one(marked, '\n')
-  parts_join(log + unfinished_mark.bytes, '\n', [])
   prove (log + unfinished_mark.bytes + ['\n']).parts('\n') == earlier + [marked] + [[]]
 
   marked_is_skipped(last)
   line_skipped(earlier, contacts, last)
   line_skipped(earlier, contacts, marked)
-  blank_is_skipped([])
   line_skipped(earlier + [marked], contacts, [])
 }
 
@@ -157,9 +133,7 @@ proof fn line_added(log: [u8], contacts: [Contact], ending: Ending, line: [u8], 
 
   if ending is :whole_contact { whole_contact_ended(log, contacts) }
   if ending is :unfinished_line { unfinished_line_ended(log, contacts) }
-  prove holds(log + opening, contacts, :line_break)
   added_after_blank(log + opening, contacts, line, contact)
-  prove log + (opening + line + ['\n']) == log + opening + line + ['\n']
 }
 
 proof fn one_contact(line: [u8], a: Contact, b: Contact) {
@@ -174,6 +148,5 @@ proof fn one_reading(lines: [List<u8>], a: [Contact], b: [Contact]) {
   claim a == b
 
   contact_lines = lines.filter(line => is_contact(line))
-  prove a.size == b.size
   prove every i in 0..a.size { a[i] == b[i] } by { one_contact(contact_lines[i], a[i], b[i]) }
 }

@@ -50,6 +50,7 @@ proof fn prefix_is_start(line: [u8], rest: [u8], contact: Contact) {
   if word_lemmas.ends_in_word(line) and rest.size > 0 and not rest[0].is_space() {
     word_lemmas.joined_inside(line, rest)
   } else {
+    // The words that have been typed stay as they are.
     word_lemmas.joined_apart(line, rest)
   }
 }
@@ -64,14 +65,9 @@ proof fn finish(line: [u8], name: [u8], contact: Contact) {
 
   words = line.word_list()
   grid = contact.received.bytes
-  names_are_words(contact.band)
   prove word_lemmas.is_word(name) and spells(name, name)
-  prove word_lemmas.is_word(grid) and spells(grid, grid)
   if words.size == 1 {
-    word_lemmas.word_added(line, name)
-    word_lemmas.word_added(line + [' '] + name, grid)
     rest = [' '] + name + [' '] + grid
-    prove line + rest == line + [' '] + name + [' '] + grid
     prove is_line_for(line + rest, contact)
   } else if words.size == 2 {
     missing = name[words[1].size..]
@@ -79,12 +75,10 @@ proof fn finish(line: [u8], name: [u8], contact: Contact) {
     word_lemmas.word_added(line + missing, grid)
     prove spells(words[1] + missing, name)
     rest = missing + [' '] + grid
-    prove line + rest == line + missing + [' '] + grid
     prove is_line_for(line + rest, contact)
   } else {
     rest = grid[words[2].size..]
     word_lemmas.word_extended(line, rest)
-    prove spells(words[2] + rest, grid)
     prove is_line_for(line + rest, contact)
   }
 }

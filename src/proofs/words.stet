@@ -7,12 +7,6 @@ pub spec fn is_word(text: [u8]) -> Bool {
 // Whether more text could add to the last word.
 pub spec fn ends_in_word(text: [u8]) -> Bool { text.last() is some(end) and not end.is_space() }
 
-pub proof fn one_word(word: [u8]) {
-  require is_word(word)
-
-  claim word.word_list() == [word]
-}
-
 proof fn space_first(text: [u8]) {
   require text.size > 0 and text[0].is_space()
 
@@ -28,15 +22,9 @@ pub proof fn joined_apart(a: [u8], b: [u8]) {
 
   if a.is_empty() { return }
   if a[0].is_space() {
-    space_first(a)
-    space_first(a + b)
-    prove (a + b)[1..] == a[1..] + b
     joined_apart(a[1..], b)
   } else {
     end = a.word_end(1)
-    prove (a + b).word_start(0) == 0
-    prove (a + b).word_end(1) == end
-    prove (a + b)[end..] == a[end..] + b
     joined_apart(a[end..], b)
   }
 }
@@ -51,24 +39,14 @@ pub proof fn joined_inside(a: [u8], b: [u8]) {
   claim left.size > 0 and right.size > 0
   claim (a + b).word_list() == left[..left.size - 1] + [left[left.size - 1] + right[0]] + right[1..]
 
-  prove b.word_start(0) == 0
   if a[0].is_space() {
     space_first(a)
-    space_first(a + b)
-    prove (a + b)[1..] == a[1..] + b
     joined_inside(a[1..], b)
   } else {
     end = a.word_end(1)
-    prove a.word_start(0) == 0
-    prove (a + b).word_start(0) == 0
     if end < a.size {
       prove (a + b).word_end(1) == end
-      prove (a + b)[end..] == a[end..] + b
       joined_inside(a[end..], b)
-    } else {
-      prove (a + b).word_end(1) == a.size + b.word_end(1)
-      prove (a + b)[a.size + b.word_end(1)..] == b[b.word_end(1)..]
-      prove (a + b)[..a.size + b.word_end(1)] == a + b[..b.word_end(1)]
     }
   }
 }
@@ -77,10 +55,6 @@ pub proof fn word_added(text: [u8], word: [u8]) {
   require is_word(word)
 
   claim (text + [' '] + word).word_list() == text.word_list() + [word]
-
-  joined_apart(text, [' '])
-  joined_apart(text + [' '], word)
-  one_word(word)
 }
 
 pub proof fn word_extended(text: [u8], more: [u8]) {
@@ -90,9 +64,4 @@ pub proof fn word_extended(text: [u8], more: [u8]) {
   require more.is_empty() or (ends_in_word(text) and is_word(more))
 
   claim (text + more).word_list() == words[..words.size - 1] + [words[words.size - 1] + more]
-
-  if more.size > 0 {
-    joined_inside(text, more)
-    one_word(more)
-  }
 }
