@@ -5,7 +5,7 @@ import ./calls
 import ./contact { Contact, Grid }
 import ./entry { Entry }
 import ./logbook { Logbook }
-import ./sheet { Outcome, Sheet }
+import ./sheet { Outcome, Sheet, repeats }
 
 pub type Session { pub readonly logbook: Logbook, pub readonly own_grid: Grid? }
 
@@ -59,11 +59,14 @@ pub fn Session.run(edit self, typed: Entry) -> Bool {
     }
   }
 
-  // The answer comes from the sheet as it then is.
+  // The answer comes from the sheet as it then is, and a contact is judged against all the others.
   claim if succeeds and typed is :score { io.printed() == "{summary(@logbook.sheet)}\n" }
   claim if succeeds and typed is :contact(contact) {
     any Logbook.add(_, _) returned outcome {
       io.printed() == "{receipt(contact, outcome, @logbook.sheet)}\n"
+        and @logbook.sheet.contacts.last() == contact
+        and (outcome is :duplicate)
+          == repeats(@logbook.sheet.contacts[..@logbook.sheet.contacts.size - 1], contact)
     }
   }
 
