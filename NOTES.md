@@ -7,6 +7,7 @@
 - **Is a duplicate logged?** Yes, for no points, since "each contact is appended to the log".
 - **Is `fn31` a grid?** Yes. Case is ignored in calls, bands and grids, and they're logged in capitals.
 - **Is K1ABC/R the same call as K1ABC?** No. Calls are compared whole.
+- **From a pipe, should a mistyped command stop the contacts after it?** Here only a refused `:grid` does. After `:gird FN32` the line is reported, and the next contacts are logged from the old grid.
 
 ## Rules that must always hold
 1. A contact is a duplicate exactly when an earlier one has the same call, band, sent grid and received grid.

@@ -42,14 +42,34 @@ The log is text, with a line of `TIME CALL BAND SENT RECEIVED` for each contact.
     printf ':grid FN31\nW2XYZ 432 FN20\n' | tmp/main contest.log
 
 ## What's proved
-- A contact is a duplicate exactly when an earlier one on the dupe sheet has the same call, band, sent grid and received grid. So a station is workable when either of you is in a new grid.
-- The running score equals a recount of all the sheet's contacts. A duplicate leaves it alone, and any other contact raises it.
-- The grid reader accepts exactly two letters from A to R, in either case, followed by two digits.
-- Given a call and as much of a band and a grid as is known, there's a warning exactly when they could become a duplicate. It's the red one only when they're complete.
-- Adding a contact to the log only succeeds after a write and a sync of the file have.
+**What you type**
+- A line is taken as a contact exactly when it's a call, a band and a grid, and you have a grid of your own. The contact is the one that the line spells, sent from your grid. A line is a move exactly when it's `:grid` and a grid.
+- A grid is accepted exactly when it's two letters from A to R, in either case, followed by two digits. A call is accepted exactly when it has only letters, digits and `/`, with a letter and a digit. No name means two bands.
+- Your grid starts as the one that the log's last contact was sent from. A move sets it, and no other accepted entry changes it.
+
+**Duplicates and the score**
+- A contact is reported as a DUPE exactly when an earlier one in the log has the same call, band, sent grid and received grid. So a station is workable when either of you is in a new grid.
+- The score that's printed for a contact or for `:score` equals a recount of the whole log. A duplicate leaves it alone, and any other contact raises it.
+- A typed line gets a warning exactly when typing on could make it a duplicate of the call that it already has. The warning is the red one exactly when the line is a duplicate as it stands, so never on a line that Enter refuses.
+
+**The log**
+- The dupe sheet holds just the contacts on the log's lines, in order, as a fresh reading would. A log is refused exactly when it has a damaged line, by the number of the first.
+- An added contact reads back after all the earlier ones, however the log ended.
+- Nothing is printed for a contact until it has been written and synced, or for `:score` or a partial call until the file has been checked for changes.
+- The program only reads the log and adds to it. Only an entered contact adds to it, and only once.
+
+**Where the proofs stop**
+- "The log" is the file as it was last read, and what this run has added since. The proofs trust Stet's library to say whether the file has changed, and to take back a write that failed. It misses an edit that keeps the file's size and comes within one tick of the disk's clock after a write.
+- The warning goes by the log as of the last contact, partial call or `:score`.
+- They say nothing of a crash in the middle of a write, or of a call that panics.
 
 ## What's only tested
-- That the sheet holds just what's in the log file: writing and reading its lines, and keeping up with edits and with a second logger.
-- That the contacts reported as logged survive kills, power cuts and a failing disk, in simulation.
-- Splitting a typed line into its fields, reading calls and bands, completion, the list of matches, and all that's printed or drawn, including the highlight.
-- The built program's score for 200,000 contacts, against a separate count.
+- That edits, including one that keeps the log's size, and a second logger's contacts are noticed.
+- That the contacts reported as logged survive kills, power cuts and a failing disk, in simulation. A power cut that keeps only the end of a line leaves a damaged line, which you have to delete.
+- That an unfinished last line is reported, and that the logged time is right.
+- Which names the bands have, completion, the list of matches, the history, and the rest of what's printed.
+- Getting a line from the keyboard or a pipe, and drawing its warning in color. From a pipe, the exit codes, and that contacts are refused after a refused `:grid`.
+- The whole program against a plain list, through moves, edits, other runs and power cuts, and the built program's score for 200,000 contacts against a separate count.
+
+## What's checked as it runs
+- At a terminal, that the line editor only submits a line that was accepted. If it didn't, the logger would stop without logging it.
