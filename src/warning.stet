@@ -22,6 +22,11 @@ data Draft { call: Call, band: Field, sent: Grid, received: Field }
 
 // Returns none unless the line begins with a call, and has no more words than a contact does.
 fn Draft.read(line: Str, sent: Grid) -> Draft? {
+  claim every contact: Contact {
+    (result is some(draft) and draft.could_become(contact))
+      == (contact.sent == sent and is_start_of(line, contact))
+  }
+
   words = line.words().list()
   if words.size > 3 { return none }
 

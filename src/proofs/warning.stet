@@ -13,6 +13,8 @@ spec fn agrees(line: [u8], index: Size, name: [u8]) -> Bool {
 
 // Whether the line has this contact's call, and then any part of its band and received grid.
 spec fn is_start_of(line: [u8], contact: Contact) -> Bool {
+  opaque
+
   words = line.word_list()
   1 <= words.size <= 3
     and spells(words[0], contact.call)
