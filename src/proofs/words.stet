@@ -44,10 +44,7 @@ pub proof fn joined_inside(a: [u8], b: [u8]) {
     joined_inside(a[1..], b)
   } else {
     end = a.word_end(1)
-    if end < a.size {
-      prove (a + b).word_end(1) == end
-      joined_inside(a[end..], b)
-    }
+    if end < a.size { joined_inside(a[end..], b) }
   }
 }
 
