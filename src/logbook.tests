@@ -62,3 +62,14 @@ test "a contact that didn't fit on the disk isn't a duplicate when it's tried ag
   expect logbook.add(rover) == :point_and_multiplier
   expect Logbook.open("log").sheet.contacts == [rover]
 }
+
+test "a contact whose sync failed is taken back, even if that takes a second try" {
+  var logbook = Logbook.open("log")
+  Fs.failing_syncs = 1
+  Disk.truncate_and_reopen.answer_next(:failed(:other))
+  expect logbook.add(rover) fails io.Error { .. }
+
+  expect logbook.add(rover) == :point_and_multiplier
+  Disk.restart(0)
+  expect Logbook.open("log").sheet.contacts == [rover]
+}
