@@ -73,3 +73,14 @@ test "a contact whose sync failed is taken back, even if that takes a second try
   Disk.restart(0)
   expect Logbook.open("log").sheet.contacts == [rover]
 }
+
+test "whichever two calls to the disk fail, a contact that was logged survives a power cut" {
+  var logbook = Logbook.open("log")
+  Fs.failing_calls = [each(0..20), each(0..20)]  // An addition makes about ten calls.
+  _ = logbook.add(rover) catch _ {}
+
+  Fs.failing_calls = []
+  _ = logbook.add(fixed)
+  Disk.restart(0)
+  expect Logbook.open("log").sheet.contacts.last() == fixed
+}
