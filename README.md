@@ -56,7 +56,7 @@ The log is text, with a line of `TIME CALL BAND SENT RECEIVED` for each contact.
 - The dupe sheet holds just the contacts on the log's lines, in order, as a fresh reading would. A log is refused exactly when it has a damaged line, by the number of the first.
 - An added contact reads back after all the earlier ones, however the log ended.
 - Nothing is printed for a contact until it has been written and synced, or for `:score` or a partial call until the file has been checked for changes.
-- The program only reads the log and adds to it. Only an entered contact adds to it, and only once.
+- The program only reads the log, adds to it, and takes back an addition whose sync failed. Only an entered contact adds to it, and only once.
 
 **Where the proofs stop**
 - "The log" is the file as it was last read, and what this run has added since. The proofs trust Stet's library to say whether the file has changed, and to take back a write that failed. It misses an edit that keeps the file's size and comes within one tick of the disk's clock after a write.
@@ -65,7 +65,7 @@ The log is text, with a line of `TIME CALL BAND SENT RECEIVED` for each contact.
 
 ## What's only tested
 - That edits, including one that keeps the log's size, and a second logger's contacts are noticed.
-- That the contacts reported as logged survive kills, power cuts and a failing disk, in simulation. A power cut that keeps only the end of a line leaves a damaged line, which you have to delete.
+- That the contacts reported as logged survive kills, power cuts and a failing disk, in simulation. They may not if a line whose sync failed is never taken back (see NOTES.md). A power cut that keeps only the end of a line leaves a damaged line, which you have to delete.
 - That an unfinished last line is reported, and that the logged time is right.
 - Which names the bands have, completion, the list of matches, the history, and the rest of what's printed.
 - Getting a line from the keyboard or a pipe, and drawing its warning in color. From a pipe, the exit codes, and that contacts are refused after a refused `:grid`.

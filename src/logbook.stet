@@ -55,6 +55,11 @@ pub fn Logbook.add(edit self, contact: Contact) -> Outcome {
   claim before io.Appender.sync(_) { io.Appender.add returned _ }
   claim io.Appender.add.calls.size <= 1
 
+  // Only what a failed sync didn't save is ever cut off.
+  claim before io.Appender.cut_to(log, size) {
+    io.Appender.sync failed _ and size == log.synced_size
+  }
+
   // The text is the file as it was found, and then what was written, which is just this contact.
   claim if succeeds {
     any io.Appender.add(_, added) returned _ {
@@ -76,7 +81,13 @@ pub fn Logbook.add(edit self, contact: Contact) -> Outcome {
   addition = log_format.addition(@ending, contact, Clock.now())
   proof log_format.reads_back(@text, @sheet.contacts, @ending, addition, contact)
   turn.add(addition)
-  turn.sync()
+  turn.sync() catch e {
+    // The line would read back as if it were saved. The sync has tried to take it back, but the
+    // disk may have failed that too.
+    turn.cut_to(turn.synced_size)
+    fail e
+  }
+
   (@text, @ending) = (proof_only(@text + turn.added), :line_break)
   @bookmark = turn.into_bookmark()
   @sheet.add(contact)

@@ -7,16 +7,19 @@ import ./keyboard
 import ./logbook { Logbook }
 import ./session { Session }
 
-// The log is only ever read or added to, and only an entry adds to it.
+// The log is only ever read or added to, apart from taking back an addition that failed, and only
+// an entry adds to it.
 claim never uses files except [
   files.read,
   io.open_appender,
   io.Appender.add,
   io.Appender.sync,
+  io.Appender.cut_to,
   io.Appender.into_bookmark,
 ]
 
 claim never uses io.Appender.add except [Logbook.add]
+claim never uses io.Appender.cut_to except [Logbook.add]
 claim never uses Logbook.add except [Session.run]
 
 // Logs contest contacts, warns of duplicates and keeps the score. Once it's running, type :help.
