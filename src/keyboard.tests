@@ -163,3 +163,10 @@ test "a terminal with no line editing still logs whole lines" with scenarios {
     press(logger, "K1ABC 144 FN42\r", "DUPE")
   })
 }
+
+test "a contact that's added to the log by hand is highlighted and completed" with scenarios {
+  with_logger(logger => {
+    write_file("log", earlier_contacts + "2027-01-16T19:03:00Z N3DEF 144 FN31 FN43\n")
+    press_for_style(logger, each("N3DEF", "N3\t"), "N3DEF", possible_dupe)
+  })
+}
