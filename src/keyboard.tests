@@ -1,6 +1,6 @@
 // These tests type at the real main, on a simulated terminal.
 import extra/tui
-import server/scenarios { HostProcess, becomes_true, read_file, start_command, write_file }
+import server/scenarios { HostProcess, becomes_true, read_file, start_command, wait, write_file }
 import ./main
 
 const earlier_contacts = """
@@ -16,6 +16,7 @@ const backspace = "\u{7f}"
 const control_c = "\u{3}"
 const control_d = "\u{4}"
 const control_r = "\u{12}"
+const control_u = "\u{15}"
 
 fn with_logger(scene: fn(HostProcess)) {
   scenarios.run(main.main, autostart: false, files: [("log", earlier_contacts)], () => {
@@ -169,4 +170,32 @@ test "a contact that's added to the log by hand is highlighted and completed" wi
     write_file("log", earlier_contacts + "2027-01-16T19:03:00Z N3DEF 144 FN31 FN43\n")
     press_for_style(logger, each("N3DEF", "N3\t"), "N3DEF", possible_dupe)
   })
+}
+
+table Station | call: Str {
+  fixed       | "N3DEF"
+  rover       | "N3DEF/R"
+}
+
+type KeyCount = Int where 0 <= it < "N3DEF 144 FN43".size
+
+// The operator types a station's line, and after some of its keys the log comes to hold `worked`.
+data Round { station: Station, keys_before: KeyCount, worked: List<Station> }
+type Rounds = List<Round> where it.size <= 4
+
+test "whenever the log changes, the highlight goes by what it holds at the last key" (
+  rounds: Rounds,
+) with scenarios {
+  with_logger(
+    logger => for round in rounds {
+      line = "{round.station.call} 144 FN43"
+      logger.type_text("{control_u}{line[..round.keys_before]}")
+      wait(1s)
+
+      log = round.worked.map(station => "2027-01-16T19:03:00Z {station.call} 144 FN31 FN43\n")
+      write_file("log", log.join(""))
+      style = if round.worked.has(round.station) { certain_dupe } else { tui.Style {} }
+      press_for_style(logger, line[round.keys_before..], line, style)
+    }
+  )
 }
