@@ -25,7 +25,7 @@
 - A rover that returns to an earlier grid is a duplicate there.
 - A partial call lists its ten best matches, and says how many more there are.
 - Times in the log are UTC, and play no part in duplicates or the score.
-- Changes that others make to the log are picked up at the next contact, partial call or `:score`. The highlight and completion don't see them until then.
+- Changes that others make to the log are picked up at the next key, or from a pipe at the next contact, partial call or `:score`. While the log is damaged, or another logger is writing to it, the highlight and completion go by the last good reading.
 - The logger never removes a saved line. A last line that's cut short doesn't count, is reported, and is marked `#unfinished` when the next contact is added.
 - Zero bytes at the end of a contact's line, which a power cut can leave, are ignored.
 - Any other line of the log that can't be read is reported by its number, and nothing is logged until it's mended.

@@ -60,11 +60,11 @@ The log is text, with a line of `TIME CALL BAND SENT RECEIVED` for each contact.
 
 **Where the proofs stop**
 - "The log" is the file as it was last read, and what this run has added since. The proofs trust Stet's library to say whether the file has changed, and to take back a write that failed. It misses an edit that keeps the file's size and comes within one tick of the disk's clock after a write.
-- The warning goes by the log as of the last contact, partial call or `:score`.
+- Before each warning, the program tries to check the file for changes. If it's busy or can't be read, the warning goes by the last good reading.
 - They say nothing of a crash in the middle of a write, or of a call that panics.
 
 ## What's only tested
-- That edits, including one that keeps the log's size, and a second logger's contacts are noticed.
+- That edits, including one that keeps the log's size, and a second logger's contacts are noticed, even in the middle of a line.
 - That the contacts reported as logged survive kills, power cuts and a failing disk, in simulation. They may not if a line whose sync failed is never taken back (see NOTES.md). A power cut that keeps only the end of a line leaves a damaged line, which you have to delete.
 - That an unfinished last line is reported, and that the logged time is right.
 - Which names the bands have, completion, the list of matches, the history, and the rest of what's printed.

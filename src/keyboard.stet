@@ -5,11 +5,9 @@ import terminal
 import extra/prompt
 import extra/term_ui { Completions, Validation }
 import extra/tui
-import ./calls
 import ./contact { Contact, Grid }
 import ./entry
-import ./session { Session }
-import ./warning
+import ./session { Hints, Session }
 
 // Runs until the operator leaves. Fails with NoTerminal if the terminal can't show a line editor.
 pub fn run(edit session: Session) {
@@ -17,7 +15,7 @@ pub fn run(edit session: Session) {
   input.show_suggestions = true
   loop {
     // After a signal, the program ends by that signal once main returns.
-    answer = read_line(edit input, session) catch screen_io.Interrupted(_) { return }
+    answer = read_line(edit input, edit session) catch screen_io.Interrupted(_) { return }
     line = match answer {
       :text(line) => line
       :interrupted => continue
@@ -36,23 +34,26 @@ pub fn run(edit session: Session) {
   }
 }
 
-fn read_line(edit input: prompt.Input, session: Session) -> prompt.LineResult {
-  input.label = [tui.Run { text: "{session.own_grid else ""}> ", style: tui.Style { bold: true } }]
-  terminal.prompt(io => with screen_io.ScreenIo = io {
-    input.read(
-      complete: before => complete(session.logbook.sheet.contacts, before),
-      validate: (before, after) => validate("{before}{after}", session.own_grid),
-      highlight: (before, after) => highlight("{before}{after}", session),
-    )
-  })
+fn read_line(edit input: prompt.Input, edit session: Session) -> prompt.LineResult {
+  own_grid = session.own_grid
+  input.label = [tui.Run { text: "{own_grid else ""}> ", style: tui.Style { bold: true } }]
+  with Hints = edit session {
+    terminal.prompt(io => with screen_io.ScreenIo = io {
+      input.read(
+        complete: before => complete(before),
+        validate: (before, after) => validate("{before}{after}", own_grid),
+        highlight: (before, after) => highlight("{before}{after}"),
+      )
+    })
+  }
 }
 
 fn as_typed(contact: Contact) -> Text { "{contact.call} {contact.band.label} {contact.received}" }
 
 // Only the first word of a line is a call.
-fn complete(log: [Contact], before_cursor: Str) -> Completions {
+fn complete(before_cursor: Str) -> Completions {
   word = before_cursor.trim_start()
-  candidates = if word.bytes.any(c => c.is_space()) { [] } else { calls.completions(log, word) }
+  candidates = if word.bytes.any(c => c.is_space()) { [] } else { Hints.completions(word) }
   Completions { start: before_cursor.size - word.size, candidates }
 }
 
@@ -65,8 +66,9 @@ fn validate(line: Str, own_grid: Grid?) -> Validation {
 const possible_dupe = tui.Style { color: :yellow, underline: true }
 const certain_dupe = tui.Style { color: :red, bold: true, reverse: true }
 
-fn highlight(line: Str, session: Session) -> List<tui.StyledRange> {
-  style = match warning.for_line(line, session.own_grid, session.logbook.sheet) {
+fn highlight(line: Str) -> List<tui.StyledRange> {
+  :ok(warning) = Hints.warning(line) else return []  // The logger is being stopped.
+  style = match warning {
     :clear => return []
     :possible => possible_dupe
     :certain => certain_dupe

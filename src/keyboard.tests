@@ -1,4 +1,5 @@
 // These tests type at the real main, on a simulated terminal.
+import io
 import extra/tui
 import server/scenarios { HostProcess, becomes_true, read_file, start_command, wait, write_file }
 import ./main
@@ -60,10 +61,9 @@ test "Tab lists several matches, and goes on to choose one" with scenarios {
   })
 }
 
-expect complete(
-  [Contact { call: "K1ABC", band: :mhz50, sent: "FN31", received: "FN42" }],
-  "W1AW K",
-).candidates.is_empty()
+test "Tab completes nothing after the call" with scenarios {
+  with_logger(logger => press(logger, "W1AW K\t!", "FN31> W1AW K!"))
+}
 
 // README.md promises these colors, and they can also be told apart with no color.
 expect possible_dupe.color == :yellow and possible_dupe.underline and not possible_dupe.reverse
@@ -198,4 +198,16 @@ test "whenever the log changes, the highlight goes by what it holds at the last 
       press_for_style(logger, line[round.keys_before..], line, style)
     }
   )
+}
+
+test "typing goes on, by the last good reading, while the log is locked or damaged" with scenarios {
+  with_logger(logger => {
+    other_run = io.open_appender("log")
+    press_for_style(logger, "K1ABC", "K1ABC", possible_dupe)
+    _ = (take other_run).into_bookmark()
+
+    write_file("log", "oops\n")
+    press_for_style(logger, " 144 FN42", "K1ABC 144 FN42", certain_dupe)
+    press(logger, "\r", "line 1 of the log")
+  })
 }

@@ -42,10 +42,11 @@ pub fn Logbook.open(path: Path) -> Logbook {
   logbook
 }
 
-pub fn Logbook.refresh(edit self) {
+// Fails with :busy if another run's turn outlasts the wait.
+pub fn Logbook.refresh(edit self, wait: Duration = forever) {
   claim if succeeds { was_found(@path, old @text, @text) } else { @bookmark is none }
 
-  turn = @take_turn()
+  turn = @take_turn(wait)
   @bookmark = (take turn).into_bookmark()
 }
 
@@ -93,8 +94,8 @@ pub fn Logbook.add(edit self, contact: Contact) -> Outcome {
   @sheet.add(contact)
 }
 
-fn Logbook.take_turn(edit self) -> io.Appender {
-  turn = io.open_appender(@path, @bookmark.take())
+fn Logbook.take_turn(edit self, wait: Duration = forever) -> io.Appender {
+  turn = io.open_appender(@path, @bookmark.take(), wait)
   if turn.change is not :same {
     found = turn.file.read_all()
     log_format.Contents { sheet, ending } = log_format.read(found)

@@ -6,6 +6,7 @@ import ./contact { Contact, Grid }
 import ./entry { Entry }
 import ./logbook { Logbook }
 import ./sheet { Outcome, Sheet, repeats }
+import ./warning { Warning }
 
 pub type Session { pub readonly logbook: Logbook, pub readonly own_grid: Grid? }
 
@@ -38,6 +39,30 @@ pub fn Session.forget_grid(edit self) {
   claim @own_grid is none
 
   @own_grid = none
+}
+
+// What the line editor asks as a line is typed. It's a port so that the editor's closures can share
+// the session, which one of them changes.
+pub port Hints {
+  completions(typed: Str) -> List<Text>
+  warning(line: Str) within forever -> Warning
+}
+
+pub Session is Hints {
+  fn completions(self, typed: Str) -> List<Text> {
+    calls.completions(@logbook.sheet.contacts, typed)
+  }
+
+  // This is asked at every key, so it keeps the completions current too. Keys mustn't be held up,
+  // so a log that's busy or can't be read is left for the next one, and Enter reports what's wrong.
+  fn warning(edit self, line: Str) -> Hints.warning {
+    claim before warning.for_line(_, _, _) { Logbook.refresh called }
+    claim result == :ok(warning.for_line(line, @own_grid, @logbook.sheet))
+    claim @own_grid == old @own_grid
+
+    @logbook.refresh(wait: 0s) catch _ {}
+    :ok(warning.for_line(line, @own_grid, @logbook.sheet))
+  }
 }
 
 // Returns false if the operator has asked to leave.
