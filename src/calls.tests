@@ -45,3 +45,10 @@ test "the count of matches that are left out has no limit" {
   for number in 0..500 { calls.add("K{number}A ") }
   expect listing(log_of(calls), "FN31", "A")[10..] == ["  and 490 more"]
 }
+
+test "a rover whose call was heard exactly is listed ahead of calls that only have its letters" {
+  log = log_of("K1AB/R KA1AB KB1AB KC1AB KD1AB KE1AB KF1AB KG1AB KI1AB KJ1AB KK1AB")
+  expect listing(log, "FN31", "K1AB")[0] == "  K1AB/R     worked on 144 FN42"
+}
+
+expect likely_matches(log_of("N1ABC AB1C"), "ABC") == ["N1ABC", "AB1C"]
