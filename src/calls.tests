@@ -52,3 +52,38 @@ test "a rover whose call was heard exactly is listed ahead of calls that only ha
 }
 
 expect likely_matches(log_of("N1ABC AB1C"), "ABC") == ["N1ABC", "AB1C"]
+
+// Calls have few letters to choose from, so that many of them match.
+table Letter | text: Str {
+  a          | "A"
+  b          | "B"
+  r          | "R"
+}
+
+data Station { prefix: Letter, second: Letter?, suffix: (Letter, Letter), is_rover: Bool }
+
+fn Station.call(self) -> Text {
+  rover = if @is_rover { "/R" } else { "" }
+  "{@prefix.text}{@second?.text else ""}1{@suffix.0.text}{@suffix.1.text}{rover}"
+}
+
+test "whatever part of a call was heard, only calls that fit it as well come first" (
+  caller: Station,
+  others: List<Station>,
+) {
+  call = caller.call()
+  log = log_of((others + [caller]).map(station => station.call()).join(" "))
+  for end in 1..=call.size {
+    for start in 0..end {
+      // The operator misses the character at `gap`, or else nothing.
+      for gap in start..=end {
+        (head, tail) = (call[start..gap], call[min(gap + 1, end)..end])
+        matches = likely_matches(log, if gap < end { "{head}?{tail}" } else { head })
+        rank = matches.find(call) else panic("{call} isn't listed")
+        expect matches[..rank].all(other => other.contains(head) and other.contains(tail))
+      }
+    }
+  }
+
+  expect likely_matches(log, call)[0] == call
+}
