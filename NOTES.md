@@ -23,7 +23,7 @@
 - Two names for one band, such as 144 and 2M, are the same band. A band that README.md doesn't list is refused.
 - A new run starts in the grid that the log's last contact was sent from. A `:grid` with no contact after it isn't remembered.
 - A rover that returns to an earlier grid is a duplicate there.
-- A partial call lists its ten best matches, and says how many more there are.
+- A partial call lists its ten best matches, and says how many more there are. Calls that have what was heard unbroken, apart from where there's a `?`, come first.
 - Times in the log are UTC, and play no part in duplicates or the score.
 - Changes that others make to the log are picked up at the next key, or from a pipe at the next contact, partial call or `:score`. While the log is damaged, or another logger is writing to it, the highlight and completion go by the last good reading.
 - The logger never removes a saved line. A last line that's cut short doesn't count, is reported, and is marked `#unfinished` when the next contact is added.

@@ -14,11 +14,16 @@ fn distinct(log: [Contact]) -> List<Text> {
 }
 
 // Returns the calls that have the heard characters in order, with the likeliest first. Operators
-// write ? for what they missed, which adds nothing here, since any gap is allowed.
+// write ? for what they missed, and a call that has no other gaps is likelier than one that does.
 fn likely_matches(log: [Contact], heard: Str) -> List<Text> {
   calls = distinct(log)
-  query = fuzzy.query(heard.upper_ascii().replace("?", ""))
-  query.best_match_indexes(calls, calls.size).map(index => copy calls[index])
+  pattern = heard.upper_ascii()
+  query = fuzzy.query(pattern.replace("?", ""))
+
+  // fuzzy's order is made for paths, so by itself it would put K1AB/R behind KA1AB.
+  query.best_match_indexes(calls, calls.size)
+    .map(index => copy calls[index])
+    .sorted_by(call => not pattern.split('?').all(piece => call.contains(piece)))
 }
 
 // Returns the calls that begin with what's typed, or the likely matches if there are none.

@@ -47,7 +47,7 @@ test "the count of matches that are left out has no limit" {
 }
 
 test "a rover whose call was heard exactly is listed ahead of calls that only have its letters" {
-  log = log_of("K1AB/R KA1AB KB1AB KC1AB KD1AB KE1AB KF1AB KG1AB KI1AB KJ1AB KK1AB")
+  log = log_of("K1AB/R KA1AB KB1AB KC1AB KD1AB KE1AB KF1AB KG1AB KI1AB KJ1AB KL1AB")
   expect listing(log, "FN31", "K1AB")[0] == "  K1AB/R     worked on 144 FN42"
 }
 
