@@ -412,3 +412,11 @@ test "the logger agrees with a plain list, through moves, edits, other runs and 
     }
   })
 }
+
+test "after a mistyped :grid, no contact is logged from the old grid" with scenarios {
+  with_tool(() => {
+    ran = run_command("log", input: ":grid FN31\nK1ABC 144 FN42\n:gird FN32\nK1ABC 144 FN42")
+    expect ran.exit_code == 1
+    expect logged() == ["K1ABC 144 FN31 FN42"]
+  })
+}
