@@ -420,3 +420,15 @@ test "after a mistyped :grid, no contact is logged from the old grid" with scena
     expect logged() == ["K1ABC 144 FN31 FN42"]
   })
 }
+
+test "whichever key of a move is dropped, swapped, wrong or extra, the old grid isn't used"
+    with scenarios {
+  move = ":grid FN32 "  // The space gives the last digit a key to be swapped with.
+  at = each(0..move.size - 1)
+  (before, key, next, after) = (move[..at], move[at..=at], move[at + 1..=at + 1], move[at + 2..])
+  slips = [next[..], "{next}{key}", "x{next}", ";{next}", "x{key}{next}", " {key}{next}"]
+  with_tool(() => {
+    _ = run_command("log", input: ":grid EM10\n{before}{each(slips)}{after}\nK1ABC 144 FN42")
+    expect not logged().has("K1ABC 144 EM10 FN42")
+  })
+}
