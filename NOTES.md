@@ -8,7 +8,6 @@
 - **Is a duplicate logged?** Yes, for no points, since "each contact is appended to the log".
 - **Is `fn31` a grid?** Yes. Case is ignored in calls, bands and grids, and they're logged in capitals.
 - **Is K1ABC/R the same call as K1ABC?** No. Calls are compared whole.
-- **From a pipe, should a mistyped command stop the contacts after it?** Here only a refused `:grid` does. After `:gird FN32` the line is reported, and the next contacts are logged from the old grid.
 
 ## Rules that must always hold
 1. A contact is a duplicate exactly when an earlier one has the same call, band, sent grid and received grid.
@@ -30,5 +29,5 @@
 - Zero bytes at the end of a contact's line, which a power cut can leave, are ignored.
 - Any other line of the log that can't be read is reported by its number, and nothing is logged until it's mended.
 - At a terminal, a line that's refused, or that couldn't be saved, stays in the editor.
-- From a pipe, a refused line is reported and skipped, and the exit code is 1. After a refused `:grid`, contacts are refused until a good one, so that none is logged from the old grid.
+- From a pipe, a refused line is reported and skipped, and the exit code is 1. After a refused `:grid`, contacts are refused until a good one, so that none is logged from the old grid. So they are after what may be a mistyped one, such as `:gird FN32` or `grid FN32`: a refused line that has a digit, unless it begins with a call or is three words with no `:` in front.
 - The exit code is 2 if the log can't be read at the start, or if it can't be read or written while entries come from a pipe.

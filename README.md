@@ -68,7 +68,7 @@ The log is text, with a line of `TIME CALL BAND SENT RECEIVED` for each contact.
 - That the contacts reported as logged survive kills, power cuts and a failing disk, in simulation. They may not if a line whose sync failed is never taken back (see NOTES.md). A power cut that keeps only the end of a line leaves a damaged line, which you have to delete.
 - That an unfinished last line is reported, and that the logged time is right.
 - Which names the bands have, completion, the list of matches, the history, and the rest of what's printed.
-- Getting a line from the keyboard or a pipe, and drawing its warning in color. From a pipe, the exit codes, and that contacts are refused after a refused `:grid`.
+- Getting a line from the keyboard or a pipe, and drawing its warning in color. From a pipe, the exit codes, and that contacts are refused after a refused or mistyped `:grid`.
 - The whole program against a plain list, through moves, edits, other runs and power cuts, and the built program's score for 200,000 contacts against a separate count.
 
 ## What's checked as it runs

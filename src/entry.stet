@@ -71,6 +71,24 @@ pub fn parse(line: Str, own_grid: Grid?) -> Entry {
   :contact(contact)
 }
 
+// Whether a line that was refused may have been meant as a move, such as `:gird FN32` or
+// `grid FN32`. One with no digit names no grid, and one that begins with a call is a contact.
+pub fn Refusal.may_be_move(self, line: Str) -> Bool {
+  match self {
+    :bad_move => true
+    :unknown_command | :not_a_contact => {
+      line.bytes.any(c => c.is_digit()) and not begins_with_call(line)
+    }
+    :field(_) | :no_own_grid => false
+  }
+}
+
+fn begins_with_call(line: Str) -> Bool {
+  first = line.words().first() else return false
+  _ = parse_call(first) catch _ { return false }
+  true
+}
+
 fn parse_command(name: Str, operands: [Str]) -> Entry {
   match name.lower_ascii() {
     ":grid" => {

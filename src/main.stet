@@ -32,11 +32,12 @@ Options is cli.Cli { log as "LOG" }
 // Reads entries with no line editor, as from a pipe. Returns 1 if any was refused, and otherwise 0.
 fn run_plain_lines(edit session: Session) -> u8 {
   var input = io.stdin(), number = 0, exit_code: u8 = 0
-  while input.read_line() is some(line) {
+  while input.read_line() is some(bytes) {
     number += 1
-    typed = entry.parse(line.utf8_lossy(), session.own_grid) catch refusal {
+    line = bytes.utf8_lossy()
+    typed = entry.parse(line, session.own_grid) catch refusal {
       // The contacts that follow weren't made from the old grid, so they mustn't be logged from it.
-      if refusal is :bad_move { session.forget_grid() }
+      if refusal.may_be_move(line) { session.forget_grid() }
 
       exit_code = io.report(1, "rover: line {number}: {system.unquoted_line(refusal.message())}")
       continue

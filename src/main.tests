@@ -294,6 +294,7 @@ test "a refused line says why, leaves the operator's grid alone, and counts afte
   (line, reason) = each(
     ("KABC 144 FN42", "KABC isn't a call: use letters, digits and /, as in K1ABC/R"),
     ("K1ABC 145 FN42", "145 isn't a band: use one such as 50, 144, 432 or 1.2G"),
+    ("K1ABC FN42", "type a call, a band and a grid, as in K1ABC 144 FN42"),
     ("K1ABC 144 FN42 x", "type a call, a band and a grid, as in K1ABC 144 FN42"),
     (":scor", "the commands are :grid GRID, :score, :help and :quit"),
   )
