@@ -84,3 +84,10 @@ test "whichever two calls to the disk fail, a contact that was logged survives a
   Disk.restart(0)
   expect Logbook.open("log").sheet.contacts.last() == fixed
 }
+
+test "logging goes on after an editor has put a byte-order mark in front" {
+  var logbook = Logbook.open("log")
+  _ = logbook.add(rover)
+  io.save("log", "\u{feff}" + io.read_text("log"))
+  expect logbook.add(rover) == :duplicate
+}
