@@ -91,3 +91,18 @@ test "logging goes on after an editor has put a byte-order mark in front" {
   io.save("log", "\u{feff}" + io.read_text("log"))
   expect logbook.add(rover) == :duplicate
 }
+
+test "however an editor saves the log as UTF-8, it keeps its contacts and takes more" {
+  contacts = [rover, fixed].first_items(each(0..=2)).map(contact => copy contact)
+  lines =
+    contacts.map(contact => copy log_format.addition(:line_break, contact, Clock.now()).trim())
+  (mark, line_break) = (each("", "\u{feff}"), each("\n", "\r\n"))
+  saved = "{mark}{lines.join(line_break)}{each("", line_break)}"
+  io.save("log", saved)
+
+  var logbook = Logbook.open("log")
+  expect logbook.sheet.contacts == contacts
+  _ = logbook.add(fixed)
+  expect Logbook.open("log").sheet.contacts == contacts + [fixed]
+  expect io.read_text("log").starts_with(saved) and not io.read_text("log").contains("#unfinished")
+}
