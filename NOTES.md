@@ -26,7 +26,7 @@
 - Times in the log are UTC, and play no part in duplicates or the score.
 - Changes that others make to the log are picked up at the next key, or from a pipe at the next contact, partial call or `:score`. While the log is damaged, or another logger is writing to it, the highlight and completion go by the last good reading.
 - The logger never removes a saved line. A last line that's cut short doesn't count, is reported, and is marked `#unfinished` when the next contact is added.
-- Zero bytes at the end of a contact's line, which a power cut can leave, are ignored.
+- Zero bytes at the end of a contact's line, which a power cut can leave, are ignored. So is a byte-order mark at the start of the log.
 - Any other line of the log that can't be read is reported by its number, and nothing is logged until it's mended.
 - At a terminal, a line that's refused, or that couldn't be saved, stays in the editor.
 - From a pipe, a refused line is reported and skipped, and the exit code is 1. After a refused `:grid`, contacts are refused until a good one, so that none is logged from the old grid. So they are after what may be a mistyped one, such as `:gird FN32` or `grid FN32`: a refused line that has a digit, unless it begins with a call or is three words with no `:` in front.

@@ -59,7 +59,7 @@ The log is text, with a line of `TIME CALL BAND SENT RECEIVED` for each contact.
 - The program only reads the log, adds to it, and takes back an addition whose sync failed. Only an entered contact adds to it, and only once.
 
 **Where the proofs stop**
-- "The log" is the file as it was last read, and what this run has added since. The proofs trust Stet's library to say whether the file has changed, and to take back a write that failed. It misses an edit that keeps the file's size and comes within one tick of the disk's clock after a write.
+- "The log" is the file as it was last read, less any byte-order mark, and what this run has added since. The proofs trust Stet's library to say whether the file has changed, and to take back a write that failed. It misses an edit that keeps the file's size and comes within one tick of the disk's clock after a write.
 - Before each warning, the program tries to check the file for changes. If it's busy or can't be read, the warning goes by the last good reading.
 - They say nothing of a crash in the middle of a write, or of a call that panics.
 

@@ -17,6 +17,16 @@ const unfinished_mark = " #unfinished"
 // break, they follow that contact directly, and mustn't spoil it.
 const lost_bytes = ascii_set("\u{0}")
 
+// Some editors put this at the start of a file, where it can't be seen.
+const byte_order_mark = "\u{feff}"
+
+// Returns the log that a file holds.
+pub fn text_of(file: [u8]) -> [u8] {
+  claim file == result or file == byte_order_mark.bytes + result
+
+  file.strip_prefix(byte_order_mark) else file
+}
+
 // How the log ends. After a crash or a hand edit, its last line may have no line break. A contact
 // ends with a grid, whose size is fixed, so a part of one can't be taken for a whole one.
 pub type Ending = line_break | whole_contact | unfinished_line

@@ -12,7 +12,7 @@ pub type Logbook {
   ending: log_format.Ending = :line_break,
   // This is none after a turn that failed, so that the next one trusts only the file.
   bookmark: io.Bookmark? = none,
-  // The file as it was last read, and what has been added to it since.
+  // The file's text as it was last read, and what has been added to it since.
   pub readonly text: ProofOnly<List<u8>> = proof_only([]),
 }
   claim log_format.holds(@text, @sheet.contacts, @ending)
@@ -27,7 +27,7 @@ spec fn was_found(path: Path, known: [u8], text: [u8]) -> Bool {
         text == known
       } else {
         any io.File.read_all(file, _) returned found {
-          file.name == path.display() and text == found
+          file.name == path.display() and text == log_format.text_of(found)
         }
       }
   }
@@ -97,7 +97,8 @@ pub fn Logbook.add(edit self, contact: Contact) -> Outcome {
 fn Logbook.take_turn(edit self, wait: Duration = forever) -> io.Appender {
   turn = io.open_appender(@path, @bookmark.take(), wait)
   if turn.change is not :same {
-    found = turn.file.read_all()
+    file = turn.file.read_all()
+    found = log_format.text_of(file)
     log_format.Contents { sheet, ending } = log_format.read(found)
     (@text, @sheet, @ending) = (proof_only(found), sheet, ending)
     if @ending is :unfinished_line {
