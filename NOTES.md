@@ -4,10 +4,15 @@
 - **May the logger replace the log with a new copy, to keep rule 6 on a failing disk?** Here it only appends, as the spec says. If the disk fails to sync a line, and the logger is killed or the disk goes on failing before that line is taken back, the line reads as saved. A power cut can then lose it and about the next 100 contacts. `stet test --for 5m` finds this case, and then `stet test` repeats it unless it's given `--fresh`. Only a new copy is safe from it, but that needs a writable folder, and on a FAT card a power cut during the swap can lose the whole log.
 - **How is the score worked out?** The spec only says that a duplicate gets no points. Here every other contact is one point, and the score is points times multipliers. A multiplier is a grid received on a band, as in VHF contests. Higher bands earn no extra points, and nor do the grids that the operator visits.
 - **Where does the sent grid come from?** The operator types one grid for a contact, which is taken as the received one. The sent grid is the operator's own, and is set by a command.
-- **What is highlighted while only the call is known?** Being a duplicate depends on a band and a grid that aren't typed yet. So there are two highlights: one for a line that could still become a duplicate, and one for a line that is one.
+- **What is highlighted while only the call is known?** Being a duplicate depends on a band and a grid that aren't typed yet. So there are two highlights: one for a line that could still become a duplicate, and one for a line that is one. Neither shows until the whole call is typed. Highlighting the beginning of a worked call would warn sooner, but would light up at nearly every first letter.
 - **Is a duplicate logged?** Yes, for no points, since "each contact is appended to the log".
 - **Is `fn31` a grid?** Yes. Case is ignored in calls, bands and grids, and they're logged in capitals.
 - **Is K1ABC/R the same call as K1ABC?** No. Calls are compared whole.
+- **Should a last line with a mistake in it stop the logging?** Here any unreadable last line with no line break is taken for one that a crash cut short, even if it was typed by hand or the file isn't a log. It's reported, and marked `#unfinished` at the next contact. Refusing it would catch those mistakes, but would also stop the logger after more power cuts.
+- **Should a line that a power cut left zeros in be skipped?** Here it stops the logging until it's mended, unless the zeros are at the end of a contact or of the log, since they may be all that shows that contacts were lost.
+- **Should a log that's moved or deleted during a run be an error?** Here an empty one is created at the next key, and the duplicates and the score start again from nothing.
+- **From a pipe, should a line of one word count as a mistake if it can't be part of a call?** Here `K1ABC,144,FN42` is looked up as a partial call, so it logs nothing and the exit code is 0.
+- **Should every entry read the whole log again?** Here it's only read if its size or times have changed, which can miss an edit of the same size within one tick of the disk's clock after a contact. That's up to two seconds on a FAT card. Reading it every time would close the gap, and slow each entry as the log grows.
 
 ## Rules that must always hold
 1. A contact is a duplicate exactly when an earlier one has the same call, band, sent grid and received grid.
@@ -23,9 +28,10 @@
 - A new run starts in the grid that the log's last contact was sent from. A `:grid` with no contact after it isn't remembered.
 - A rover that returns to an earlier grid is a duplicate there.
 - A partial call lists its ten best matches, and says how many more there are. Calls that have what was heard unbroken, apart from where there's a `?`, come first.
+- The dimmed suggestion needs the same case as the earlier line, and those from earlier runs are in capitals. Tab takes either case.
 - Times in the log are UTC, and play no part in duplicates or the score.
 - Changes that others make to the log are picked up at the next key, or from a pipe at the next contact, partial call or `:score`. While the log is damaged, or another logger is writing to it, the highlight and completion go by the last good reading.
-- The logger never removes a saved line. A last line that's cut short doesn't count, is reported, and is marked `#unfinished` when the next contact is added.
+- The logger never removes a saved line. A last line that's cut short doesn't count, is reported, and is marked `#unfinished` when the next contact is added. A marked line is skipped without a report, so take the mark off if you mend it.
 - Zero bytes at the end of a contact's line, which a power cut can leave, are ignored. So is a byte-order mark at the start of the log.
 - Any other line of the log that can't be read is reported by its number, and nothing is logged until it's mended.
 - At a terminal, a line that's refused, or that couldn't be saved, stays in the editor.

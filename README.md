@@ -37,7 +37,7 @@ The bands are 160M, 80M, 60M, 40M, 30M, 20M, 17M, 15M, 12M, 10M, 50, 4M, 144, 22
 
 Each contact that isn't a duplicate is a point, and each grid received on a band is a multiplier. The score is points times multipliers.
 
-The log is text, with a line of `TIME CALL BAND SENT RECEIVED` for each contact. To correct a mistake, edit it, even while the logger is running. Entries can also come from a pipe:
+The log is text, with a line of `TIME CALL BAND SENT RECEIVED` for each contact. To correct a mistake, edit it, even while the logger is running. Save before you log the next contact, or the editor will write over it. Entries can also come from a pipe:
 
     printf ':grid FN31\nW2XYZ 432 FN20\n' | tmp/main contest.log
 
@@ -53,10 +53,10 @@ The log is text, with a line of `TIME CALL BAND SENT RECEIVED` for each contact.
 - A typed line gets a warning exactly when typing on could make it a duplicate of the call that it already has. The warning is the red one exactly when the line is a duplicate as it stands, so never on a line that Enter refuses.
 
 **The log**
-- The dupe sheet holds just the contacts on the log's lines, in order, as a fresh reading would. A log is refused exactly when it has a damaged line, by the number of the first.
+- The dupe sheet holds just the contacts on the log's lines, in order, as a fresh reading would. A log is refused exactly when it has a damaged line, by the number of the first. A last line with no line break never counts as damaged, whatever is in it.
 - An added contact reads back after all the earlier ones, however the log ended.
 - Nothing is printed for a contact until it has been written and synced, or for `:score` or a partial call until the file has been checked for changes.
-- The program only reads the log, adds to it, and takes back an addition whose sync failed. Only an entered contact adds to it, and only once.
+- The program only reads the log, adds to it, and takes back an addition whose sync failed. Only an entered contact adds to it, and only once each time that it's carried out. That the keyboard and the pipe carry out each line once is only tested.
 
 **Where the proofs stop**
 - "The log" is the file as it was last read, less any byte-order mark, and what this run has added since. The proofs trust Stet's library to say whether the file has changed, and to take back a write that failed. It misses an edit that keeps the file's size and comes within one tick of the disk's clock after a write.
