@@ -1,7 +1,7 @@
 # Notes
 
 ## Open questions about the spec
-- **May the logger replace the log with a new copy, to keep rule 6 on a failing disk?** Here it only appends, as the spec says. If the disk fails to sync a line, and the logger is killed or the disk goes on failing before that line is taken back, the line reads as saved. A power cut can then lose it and about the next 100 contacts. `stet test --for 5m` finds this case, and then `stet test` repeats it unless it's given `--fresh`. Only a new copy is safe from it, but that needs a writable folder, and on a FAT card a power cut during the swap can lose the whole log.
+- **May the logger replace the log with a new copy, to keep rule 6 on a failing disk?** Here it only appends, as the spec says. If the disk fails to sync a line, and the logger is killed or the disk goes on failing before that line is taken back, the line reads as saved. A power cut can then lose it and about the next 100 contacts. Only a new copy is safe from it, but that needs a writable folder, and on a FAT card a power cut during the swap can lose the whole log.
 - **How is the score worked out?** The spec only says that a duplicate gets no points. Here every other contact is one point, and the score is points times multipliers. A multiplier is a grid received on a band, as in VHF contests. Higher bands earn no extra points, and nor do the grids that the operator visits.
 - **Where does the sent grid come from?** The operator types one grid for a contact, which is taken as the received one. The sent grid is the operator's own, and is set by a command.
 - **What is highlighted while only the call is known?** Being a duplicate depends on a band and a grid that aren't typed yet. So there are two highlights: one for a line that could still become a duplicate, and one for a line that is one. Neither shows until the whole call is typed. Highlighting the beginning of a worked call would warn sooner, but would light up at nearly every first letter.

@@ -65,7 +65,7 @@ The log is text, with a line of `TIME CALL BAND SENT RECEIVED` for each contact.
 
 ## What's only tested
 - That edits, including one that keeps the log's size, and a second logger's contacts are noticed, even in the middle of a line.
-- That the contacts reported as logged survive kills, power cuts and a failing disk, in simulation. They may not if a line whose sync failed is never taken back (see NOTES.md). A power cut that keeps only the end of a line leaves a damaged line, which you have to delete.
+- That the contacts reported as logged survive kills, power cuts and a failing disk, in simulation. Any two of those are tried together, but not all three: contacts can be lost if a line whose sync failed is never taken back (see NOTES.md). A power cut that keeps only the end of a line leaves a damaged line, which you have to delete.
 - That an unfinished last line is reported, and that the logged time is right.
 - Which names the bands have, completion, the list of matches, the history, and the rest of what's printed.
 - Getting a line from the keyboard or a pipe, and drawing its warning in color. From a pipe, the exit codes, and that contacts are refused after a refused or mistyped `:grid`.
