@@ -211,3 +211,21 @@ test "typing goes on, by the last good reading, while the log is locked or damag
     press(logger, "\r", "line 1 of the log")
   })
 }
+
+test "a log that's moved away isn't started again, and carries on once it's back" with scenarios {
+  scenarios.run(main.main, autostart: false, () => {
+    logger = start_command("log", has_terminal: true)
+    press(logger, "", "FN31.\n>")
+    press(logger, ":grid FN31\r", "FN31>")
+    press(logger, "K1ABC 144 FN42\r", "#1 ")
+    press(logger, "W2XYZ 432 FN20\r", "#2 ")
+
+    io.rename("log", "moved")
+    press_for_style(logger, "K1\t 144 FN42", "K1ABC 144 FN42", certain_dupe)
+    press(logger, "\r", "missing")
+    expect read_file("log") is none
+
+    io.rename("moved", "log")
+    press(logger, "\r", "#3 K1ABC 144 FN42 from FN31: DUPE. Score 4 (")
+  })
+}
