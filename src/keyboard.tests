@@ -229,3 +229,22 @@ test "a log that's moved away isn't started again, and carries on once it's back
     press(logger, "\r", "#3 K1ABC 144 FN42 from FN31: DUPE. Score 4 (")
   })
 }
+
+test "without its log, the logger keeps the line, and takes the next file of that name as the log"
+    with scenarios {
+  (log, score) = each(("", 0), ("2027-01-16T19:03:00Z N3DEF 144 FN31 FN43\n", 1))
+  (line, answer) = each(
+    (":score", "{score.with_noun("contact", "contacts")} in the log. Score {score} ("),
+    ("K1A", "No earlier call matches."),
+    ("K1ABC 144 FN42", "#{score + 1} K1ABC 144 FN42 from FN32: new mult"),
+  )
+  with_logger(logger => {
+    io.remove("log")
+    press(logger, ":grid FN32\r", "FN32>")
+    press(logger, "{line}\r", "missing")
+    expect read_file("log") is none
+
+    write_file("log", log)
+    press(logger, "\r", answer)
+  })
+}
