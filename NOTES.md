@@ -10,7 +10,6 @@
 - **Is K1ABC/R the same call as K1ABC?** No. Calls are compared whole.
 - **Should a last line with a mistake in it stop the logging?** Here any unreadable last line with no line break is taken for one that a crash cut short, even if it was typed by hand or the file isn't a log. It's reported, and marked `#unfinished` at the next contact. Refusing it would catch those mistakes, but would also stop the logger after more power cuts.
 - **Should a line that a power cut left zeros in be skipped?** Here it stops the logging until it's mended, unless the zeros are at the end of a contact or of the log, since they may be all that shows that contacts were lost.
-- **Should a log that's moved or deleted during a run be an error?** Here an empty one is created at the next key, and the duplicates and the score start again from nothing.
 - **From a pipe, should a line of one word count as a mistake if it can't be part of a call?** Here `K1ABC,144,FN42` is looked up as a partial call, so it logs nothing and the exit code is 0.
 - **Should every entry read the whole log again?** Here it's only read if its size or times have changed, which can miss an edit of the same size within one tick of the disk's clock after a contact. That's up to two seconds on a FAT card. Reading it every time would close the gap, and slow each entry as the log grows.
 
@@ -21,6 +20,7 @@
 4. The score that I see is the one computed afresh from the whole log. A duplicate never changes it, and no contact lowers it.
 5. A duplicate is highlighted from the moment that I've typed its call.
 6. A contact that I've been told is logged stays in the log, even if the power fails.
+7. The logger never starts a fresh log in the middle of a run.
 
 ## Other rules
 - A call has only letters, digits and `/`, with at least one letter and one digit.
@@ -30,10 +30,11 @@
 - A partial call lists its ten best matches, and says how many more there are. Calls that have what was heard unbroken, apart from where there's a `?`, come first.
 - The dimmed suggestion needs the same case as the earlier line, and those from earlier runs are in capitals. Tab takes either case.
 - Times in the log are UTC, and play no part in duplicates or the score.
-- Changes that others make to the log are picked up at the next key, or from a pipe at the next contact, partial call or `:score`. While the log is damaged, or another logger is writing to it, the highlight and completion go by the last good reading.
+- Changes that others make to the log are picked up at the next key, or from a pipe at the next contact, partial call or `:score`. While the log is damaged or missing, or another logger is writing to it, the highlight and completion go by the last good reading.
+- While the log is missing, `:grid`, `:help` and `:quit` still work. Any file that then gets its name is the log, and is read afresh. A log that's emptied or replaced counts as edited.
 - The logger never removes a saved line. A last line that's cut short doesn't count, is reported, and is marked `#unfinished` when the next contact is added. A marked line is skipped without a report, so take the mark off if you mend it.
 - Zero bytes at the end of a contact's line, which a power cut can leave, are ignored. So is a byte-order mark at the start of the log.
 - Any other line of the log that can't be read is reported by its number, and nothing is logged until it's mended.
 - At a terminal, a line that's refused, or that couldn't be saved, stays in the editor.
 - From a pipe, a refused line is reported and skipped, and the exit code is 1. After a refused `:grid`, contacts are refused until a good one, so that none is logged from the old grid. So they are after what may be a mistyped one, such as `:gird FN32` or `grid FN32`: a refused line that has a digit, unless it begins with a call or is three words with no `:` in front.
-- The exit code is 2 if the log can't be read at the start, or if it can't be read or written while entries come from a pipe.
+- The exit code is 2 if the log can't be read at the start, or if it's missing or can't be read or written while entries come from a pipe.

@@ -6,7 +6,7 @@ A radio contest logger for the terminal. It completes calls from earlier contact
     stet build
     tmp/main contest.log
 
-The log is created if it's missing, and carried on if it isn't.
+The log is created if it's missing at the start, and carried on if it isn't.
 
     0 contacts in the log. Score 0 (0 points x 0 mults)
     Set your own grid first, as in :grid FN31.
@@ -41,6 +41,10 @@ The log is text, with a line of `TIME CALL BAND SENT RECEIVED` for each contact.
 
     printf ':grid FN31\nW2XYZ 432 FN20\n' | tmp/main contest.log
 
+If the log is moved or deleted during a run, a contact, a partial call or `:score` fails and says that it's missing. Put it back, or make a new file with its name, and press Enter again. Two instants aren't covered:
+- If it goes just as the logger is opening it, which takes microseconds at each key or entry, an empty file can be left in its place. That's likeliest while a pipe keeps the logger busy. That run still calls the log missing and adds nothing, but another run would take the file for an emptied log. Move the real one back over it.
+- If it goes just as a contact is being written, the contact fails, but may be in the moved file. Entering it again then logs a DUPE.
+
 ## What's proved
 **What you type**
 - A line is taken as a contact exactly when it's a call, a band and a grid, and you have a grid of your own. The contact is the one that the line spells, sent from your grid. A line is a move exactly when it's `:grid` and a grid.
@@ -56,16 +60,18 @@ The log is text, with a line of `TIME CALL BAND SENT RECEIVED` for each contact.
 - The dupe sheet holds just the contacts on the log's lines, in order, as a fresh reading would. A log is refused exactly when it has a damaged line, by the number of the first. A last line with no line break never counts as damaged, whatever is in it.
 - An added contact reads back after all the earlier ones, however the log ended.
 - Nothing is printed for a contact until it has been written and synced, or for `:score` or a partial call until the file has been checked for changes.
-- The program only reads the log, adds to it, and takes back an addition whose sync failed. Only an entered contact adds to it, and only once each time that it's carried out. That the keyboard and the pipe carry out each line once is only tested.
+- The step that creates a missing log runs only once. Every later turn at the file begins by finding that it's there, and doesn't wait between that and opening it.
+- The program only reads the log, locks it, adds to it, and takes back an addition whose sync failed. Only an entered contact adds to it, and only once each time that it's carried out. That the keyboard and the pipe carry out each line once is only tested.
 
 **Where the proofs stop**
 - "The log" is the file as it was last read, less any byte-order mark, and what this run has added since. The proofs trust Stet's library to say whether the file has changed, and to take back a write that failed. It misses an edit that keeps the file's size and comes within one tick of the disk's clock after a write.
-- Before each warning, the program tries to check the file for changes. If it's busy or can't be read, the warning goes by the last good reading.
+- Before each warning, the program tries to check the file for changes. If it's busy, missing or can't be read, the warning goes by the last good reading.
 - They say nothing of a crash in the middle of a write, or of a call that panics.
 
 ## What's only tested
 - That edits, including one that keeps the log's size, and a second logger's contacts are noticed, even in the middle of a line.
 - That the contacts reported as logged survive kills, power cuts and a failing disk, in simulation. Any two of those are tried together, but not all three: contacts can be lost if a line whose sync failed is never taken back (see NOTES.md). A power cut that keeps only the end of a line leaves a damaged line, which you have to delete.
+- What happens when the log goes missing, which is tried before an entry, during a wait for another program, and at each of an entry's file operations.
 - That an unfinished last line is reported, and that the logged time is right.
 - Which names the bands have, completion, the list of matches, the history, and the rest of what's printed.
 - Getting a line from the keyboard or a pipe, and drawing its warning in color. From a pipe, the exit codes, and that contacts are refused after a refused or mistyped `:grid`.

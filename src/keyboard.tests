@@ -1,5 +1,6 @@
 // These tests type at the real main, on a simulated terminal.
 import io
+import sim
 import extra/tui
 import server/scenarios { HostProcess, becomes_true, read_file, start_command, wait, write_file }
 import ./main
@@ -246,5 +247,26 @@ test "without its log, the logger keeps the line, and takes the next file of tha
 
     write_file("log", log)
     press(logger, "\r", answer)
+  })
+}
+
+test "at whatever instant of a key the log is moved, its duplicates outlast that" with scenarios {
+  operation = each(1..=20)
+  with_logger(logger => {
+    (_, moved) = sim.pause_at_file_operation(
+      operation,
+      1m,
+      () => press(logger, "K", "FN31> K"),
+      _ => io.rename("log", "moved"),
+    )
+    if operation == 20 { expect moved is none }  // So no operation was left out.
+    if moved is none { return }
+
+    press_for_style(logger, "1ABC 144 FN42", "K1ABC 144 FN42", certain_dupe)
+    press(logger, "\r", "missing")
+    expect (read_file("log") else "") == ""
+
+    io.rename("moved", "log")
+    press(logger, "\r", "#4 K1ABC 144 FN42 from FN31: DUPE")
   })
 }

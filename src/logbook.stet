@@ -3,11 +3,12 @@
 
 import io
 import ./contact { Contact }
+import ./log_file { LogFile }
 import ./log_format
 import ./sheet { Outcome, Sheet, repeats }
 
 pub type Logbook {
-  path: Path,
+  file: LogFile,
   pub readonly sheet: Sheet = Sheet(),
   ending: log_format.Ending = :line_break,
   // This is none after a turn that failed, so that the next one trusts only the file.
@@ -16,35 +17,38 @@ pub type Logbook {
   pub readonly text: ProofOnly<List<u8>> = proof_only([]),
 }
   claim log_format.holds(@text, @sheet.contacts, @ending)
-  claim every method { @path == old @path }
+  claim every method { @file.path == old @file.path }
 
 // Whether there was one turn at the file, which found this text. That's what was known before if
 // the file hadn't changed, and otherwise what was read.
 spec fn was_found(path: Path, known: [u8], text: [u8]) -> Bool {
-  io.open_appender.calls.size == 1 and any io.open_appender(_, _, _, _) returned turn {
-    turn.file.name == path.display()
-      and if turn.change is :same {
-        text == known
-      } else {
-        any io.File.read_all(file, _) returned found {
-          file.name == path.display() and text == log_format.text_of(found)
+  LogFile.take_turn.calls.size == 1
+    and any LogFile.take_turn(_, _, _) returned turn {
+      turn.file.name == path.display()
+        and if turn.change is :same {
+          text == known
+        } else {
+          any io.File.read_all(file, _) returned found {
+            file.name == path.display() and text == log_format.text_of(found)
+          }
         }
-      }
-  }
+    }
 }
 
-// Creates the file if it's missing.
+// Creates the file if it's missing. If it's missing after that, each use fails with MissingLog.
 pub fn Logbook.open(path: Path) -> Logbook {
-  claim if succeeds { result.path == path and was_found(path, [], result.text) }
+  claim if succeeds {
+    result.file.path == path and was_found(path, [], result.text)
+  }
 
-  var logbook = Logbook { path }
+  var logbook = Logbook { file: LogFile.create_if_missing(path) }
   logbook.refresh()
   logbook
 }
 
 // Fails with :busy if another run's turn outlasts the wait.
 pub fn Logbook.refresh(edit self, wait: Duration = forever) {
-  claim if succeeds { was_found(@path, old @text, @text) } else { @bookmark is none }
+  claim if succeeds { was_found(@file.path, old @text, @text) } else { @bookmark is none }
 
   turn = @take_turn(wait)
   @bookmark = (take turn).into_bookmark()
@@ -65,7 +69,7 @@ pub fn Logbook.add(edit self, contact: Contact) -> Outcome {
   claim if succeeds {
     any io.Appender.add(_, added) returned _ {
       @text.ends_with(added)
-        and was_found(@path, old @text, @text[..@text.size - added.size])
+        and was_found(@file.path, old @text, @text[..@text.size - added.size])
         and any ending: log_format.Ending { log_format.is_addition(added, ending, contact) }
     }
   }
@@ -81,11 +85,8 @@ pub fn Logbook.add(edit self, contact: Contact) -> Outcome {
   var turn = @take_turn()
   addition = log_format.addition(@ending, contact, Clock.now())
   proof log_format.reads_back(@text, @sheet.contacts, @ending, addition, contact)
-  turn.add(addition)
-  turn.sync() catch e {
-    // The line would read back as if it were saved. The sync has tried to take it back, but the
-    // disk may have failed that too.
-    turn.cut_to(turn.synced_size)
+  save(edit turn, addition) catch e {
+    if e.reason is :changed { @file.fail_if_missing() }  // It may have gone during the turn.
     fail e
   }
 
@@ -94,8 +95,18 @@ pub fn Logbook.add(edit self, contact: Contact) -> Outcome {
   @sheet.add(contact)
 }
 
+fn save(edit turn: io.Appender, addition: Str) {
+  turn.add(addition)
+  turn.sync() catch e {
+    // The line would read back as if it were saved. The sync has tried to take it back, but the
+    // disk may have failed that too.
+    turn.cut_to(turn.synced_size)
+    fail e
+  }
+}
+
 fn Logbook.take_turn(edit self, wait: Duration = forever) -> io.Appender {
-  turn = io.open_appender(@path, @bookmark.take(), wait)
+  turn = @file.take_turn(@bookmark.take(), wait)
   if turn.change is not :same {
     file = turn.file.read_all()
     found = log_format.text_of(file)

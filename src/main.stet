@@ -4,13 +4,16 @@ import system
 import terminal
 import ./entry
 import ./keyboard
+import ./log_file { LogFile }
 import ./logbook { Logbook }
 import ./session { Session }
 
-// The log is only ever read or added to, apart from taking back an addition that failed, and only
-// an entry adds to it.
+// The log is only ever read, locked or added to, apart from taking back an addition that failed,
+// and only an entry adds to it.
 claim never uses files except [
   files.read,
+  io.open_to_write,
+  io.File.lock,
   io.open_appender,
   io.Appender.add,
   io.Appender.sync,
@@ -22,9 +25,14 @@ claim never uses io.Appender.add except [Logbook.add]
 claim never uses io.Appender.cut_to except [Logbook.add]
 claim never uses Logbook.add except [Session.run]
 
+// A missing log is only created once, at the start, and any other turn looks for it first.
+claim before LogFile.create_if_missing(_) { not LogFile.create_if_missing called }
+claim before io.open_to_write(_, create, _) { not create }
+claim never uses io.open_appender except [LogFile.create_if_missing, LogFile.take_turn]
+
 // Logs contest contacts, warns of duplicates and keeps the score. Once it's running, type :help.
 data Options {
-  log: cli.File,  // the log to add to, which is created if it's missing
+  log: cli.File,  // the log to add to, which is created if it's missing at the start
 }
 
 Options is cli.Cli { log as "LOG" }

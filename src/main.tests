@@ -501,6 +501,7 @@ test "at whatever instant the log goes, no answer comes from a new one, and no c
 
     expect (printed, logger.exit_code()) == (answer, none)
       or (printed, logger.exit_code()) == ("", 2)
+    if printed == "" { expect logger.stderr().contains("missing") }
     expect (read_file("log") else "") == ""
     if loss is :moved {
       kept = io.read_text("moved")

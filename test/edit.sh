@@ -1,6 +1,7 @@
 #!/bin/sh
 # Corrects one character of a call while the built program, $PROGRAM, is running. The log keeps its
-# size and its inode, so only the real disk's times can show that it has changed.
+# size and its inode, so only the real disk's times can show that it has changed. Then moves the
+# log away.
 set -eu
 
 # Waits up to 30 s for the program to print this text.
@@ -34,3 +35,18 @@ await '#3 K1ABC 144 FN42 from FN31: ok. Score 2 ('
 
 exec 3>&-
 wait "$logger"
+
+: > out
+"$PROGRAM" contest.log < keys > out 2>&1 &
+logger=$!
+exec 3> keys
+await 'You are in FN31.'
+
+mv contest.log moved.log
+echo 'K1ABC 144 FN42' >&3
+exec 3>&-
+wait "$logger" && status=0 || status=$?
+[ "$status" -eq 2 ]
+grep -q missing out
+[ ! -e contest.log ]
+[ "$(wc -l < moved.log)" -eq 3 ]
