@@ -510,3 +510,14 @@ test "at whatever instant the log goes, no answer comes from a new one, and no c
     }
   })
 }
+
+test "a contact with commas is refused, and isn't dropped as a partial call" with scenarios {
+  summary = "0 contacts in the log. Score 0 (0 points x 0 mults)\n"
+  with_tool(() => {
+    expect run_command("log", input: ":grid FN31\nK1ABC,144,FN42\n:score\n") == CommandResult {
+      exit_code: 1,
+      stdout: "{greeting}You are in FN31.\n{summary}",
+      stderr: "rover: line 2: type a call, a band and a grid, as in K1ABC 144 FN42\n",
+    }
+  })
+}
