@@ -41,6 +41,16 @@ spec fn is_move_to(line: [u8], grid: Grid) -> Bool {
   line.word_list() is [command, operand] and spells(command, ":GRID") and spells(operand, grid)
 }
 
+spec fn is_command(line: [u8], name: [u8]) -> Bool {
+  line.word_list() is [word] and spells(word, name)
+}
+
+spec fn is_partial_call(line: [u8]) -> Bool {
+  line.word_list() is [word] and every c in word {
+    'A' <= c <= 'Z' or 'a' <= c <= 'z' or '0' <= c <= '9' or c == '/' or c == '?'
+  }
+}
+
 pub fn parse(line: Str, own_grid: Grid?) -> Entry {
   // The contact is the one that was typed, sent from the operator's grid, and none is turned away.
   claim every contact: Contact {
@@ -51,6 +61,14 @@ pub fn parse(line: Str, own_grid: Grid?) -> Entry {
   claim every grid: Grid {
     (succeeds and result == :move(grid)) == is_move_to(line, grid)
   }
+
+  claim (succeeds and result is :search(_)) == is_partial_call(line)
+
+  // No other line passes without a word, or a contact could be lost in it.
+  claim if succeeds and result is :blank { line.word_list().is_empty() }
+  claim if succeeds and result is :score { is_command(line, ":SCORE") }
+  claim if succeeds and result is :help { is_command(line, ":HELP") }
+  claim if succeeds and result is :quit { is_command(line, ":QUIT") }
 
   words = line.words().list()
   first = words.first() else return :blank

@@ -24,3 +24,15 @@ test "a move needs exactly one good grid" {
 test "a mistyped command is refused" {
   expect parse(each(":", ":gird FN31", ":score 3", ":quit now"), "FN31") fails :unknown_command
 }
+
+test "one word is a partial call only if each of its characters could be in one" {
+  extra = Char(each(u8(0)..=255))
+  word = each("{extra}K1", "K{extra}1", "K1{extra}")
+  if extra.is_space() or word.starts_with(":") { return }
+
+  if "ABCDEFGHIJKLMNOPQRSTUVWXYZabcdefghijklmnopqrstuvwxyz0123456789/?".contains("{extra}") {
+    expect parse(word, each(none, "FN31")) == :search(word)
+  } else {
+    expect parse(word, each(none, "FN31")) fails :not_a_contact
+  }
+}

@@ -39,6 +39,15 @@ Options is cli.Cli { log as "LOG" }
 
 // Reads entries with no line editor, as from a pipe. Returns 1 if any was refused, and otherwise 0.
 fn run_plain_lines(edit session: Session) -> u8 {
+  // Success means that each line that was read was accepted, and was carried out.
+  claim if succeeds and result == 0 {
+    after io.Reader.read_line(_, _) returned some(bytes) {
+      any entry.parse(line, _) returned typed {
+        line == bytes.utf8_lossy() and Session.run(typed: typed) returned _
+      }
+    }
+  }
+
   var input = io.stdin(), number = 0, exit_code: u8 = 0
   while input.read_line() is some(bytes) {
     number += 1
