@@ -10,7 +10,6 @@
 - **Is K1ABC/R the same call as K1ABC?** No. Calls are compared whole.
 - **Should a last line with a mistake in it stop the logging?** Here any unreadable last line with no line break is taken for one that a crash cut short, even if it was typed by hand or the file isn't a log. It's reported, and marked `#unfinished` at the next contact. Refusing it would catch those mistakes, but would also stop the logger after more power cuts.
 - **Should a line that a power cut left zeros in be skipped?** Here it stops the logging until it's mended, unless the zeros are at the end of a contact or of the log, since they may be all that shows that contacts were lost.
-- **From a pipe, should a line of one word count as a mistake if it can't be part of a call?** Here `K1ABC,144,FN42` is looked up as a partial call, so it logs nothing and the exit code is 0.
 - **Should every entry read the whole log again?** Here it's only read if its size or times have changed, which can miss an edit of the same size within one tick of the disk's clock after a contact. That's up to two seconds on a FAT card. Reading it every time would close the gap, and slow each entry as the log grows.
 
 ## Rules that must always hold
@@ -21,12 +20,14 @@
 5. A duplicate is highlighted from the moment that I've typed its call.
 6. A contact that I've been told is logged stays in the log, even if the power fails.
 7. The logger never starts a fresh log in the middle of a run.
+8. From a pipe, exit code 0 means that every line that was read was blank, a command, a logged contact, or something that could be part of a call.
 
 ## Other rules
 - A call has only letters, digits and `/`, with at least one letter and one digit.
 - Two names for one band, such as 144 and 2M, are the same band. A band that README.md doesn't list is refused.
 - A new run starts in the grid that the log's last contact was sent from. A `:grid` with no contact after it isn't remembered.
 - A rover that returns to an earlier grid is a duplicate there.
+- A line of one word that doesn't begin with `:` is a partial call only if it has nothing but the letters A to Z in either case, digits, `/` and `?`. Any other is refused, as a line of two words is.
 - A partial call lists its ten best matches, and says how many more there are. Calls that have what was heard unbroken, apart from where there's a `?`, come first.
 - The dimmed suggestion needs the same case as the earlier line, and those from earlier runs are in capitals. Tab takes either case.
 - Times in the log are UTC, and play no part in duplicates or the score.
@@ -36,5 +37,5 @@
 - Zero bytes at the end of a contact's line, which a power cut can leave, are ignored. So is a byte-order mark at the start of the log.
 - Any other line of the log that can't be read is reported by its number, and nothing is logged until it's mended.
 - At a terminal, a line that's refused, or that couldn't be saved, stays in the editor.
-- From a pipe, a refused line is reported and skipped, and the exit code is 1. After a refused `:grid`, contacts are refused until a good one, so that none is logged from the old grid. So they are after what may be a mistyped one, such as `:gird FN32` or `grid FN32`: a refused line that has a digit, unless it begins with a call or is three words with no `:` in front.
+- From a pipe, a refused line is reported and skipped, and the exit code is 1. After a refused `:grid`, contacts are refused until a good one, so that none is logged from the old grid. So they are after what may be a mistyped one, such as `:gird FN32`, `grid FN32` or `;gridFN32`: a refused line that has a digit, unless it begins with a call or is three words with no `:` in front. So `K1ABC,144,FN42` stops them too.
 - The exit code is 2 if the log can't be read at the start, or if it's missing or can't be read or written while entries come from a pipe.

@@ -48,6 +48,8 @@ If the log is moved or deleted during a run, a contact, a partial call or `:scor
 ## What's proved
 **What you type**
 - A line is taken as a contact exactly when it's a call, a band and a grid, and you have a grid of your own. The contact is the one that the line spells, sent from your grid. A line is a move exactly when it's `:grid` and a grid.
+- A line is a partial call exactly when it's one word of nothing but the letters A to Z in either case, digits, `/` and `?`. Any other line is refused, unless it's blank, `:score`, `:help` or `:quit`.
+- The loop that reads a pipe only gives exit code 0 if each line that it read was accepted and carried out.
 - A grid is accepted exactly when it's two letters from A to R, in either case, followed by two digits. A call is accepted exactly when it has only letters, digits and `/`, with a letter and a digit. No name means two bands.
 - Your grid starts as the one that the log's last contact was sent from. A move sets it, and no other accepted entry changes it.
 
@@ -74,7 +76,7 @@ If the log is moved or deleted during a run, a contact, a partial call or `:scor
 - What happens when the log goes missing, which is tried before an entry, during a wait for another program, and at each of an entry's file operations.
 - That an unfinished last line is reported, and that the logged time is right.
 - Which names the bands have, completion, the list of matches, the history, and the rest of what's printed.
-- Getting a line from the keyboard or a pipe, and drawing its warning in color. From a pipe, the exit codes, and that contacts are refused after a refused or mistyped `:grid`.
+- Getting a line from the keyboard or a pipe, and drawing its warning in color. From a pipe, which exit code a failure gives, that the program ends with the loop's code, and that contacts are refused after a refused or mistyped `:grid`.
 - The whole program against a plain list, through moves, edits, other runs and power cuts, and the built program's score for 200,000 contacts against a separate count.
 
 ## What's checked as it runs

@@ -73,7 +73,7 @@ pub fn parse(line: Str, own_grid: Grid?) -> Entry {
   words = line.words().list()
   first = words.first() else return :blank
   if first.starts_with(":") { return parse_command(first, words[1..]) }
-  if words.size == 1 { return :search(first) }
+  if words.size == 1 and could_be_in_call(first) { return :search(first) }
 
   [call, band, grid] = words else fail Refusal.not_a_contact
   sent = own_grid else fail Refusal.no_own_grid
@@ -87,6 +87,11 @@ pub fn parse(line: Str, own_grid: Grid?) -> Entry {
   }
 
   :contact(contact)
+}
+
+// Operators write ? for what they missed.
+fn could_be_in_call(word: Str) -> Bool {
+  word.bytes.all(c => c.is_letter() or c.is_digit() or c is '/' | '?')
 }
 
 // Whether a line that was refused may have been meant as a move, such as `:gird FN32` or

@@ -270,3 +270,10 @@ test "at whatever instant of a key the log is moved, its duplicates outlast that
     press(logger, "\r", "#4 K1ABC 144 FN42 from FN31: DUPE")
   })
 }
+
+test "a contact with commas stays to be corrected" with scenarios {
+  with_logger(logger => {
+    press(logger, "N3DEF,144,FN43\r", "type a call, a band and a grid")
+    press(logger, "{backspace.repeat(9)} 144 FN43\r", "#4 N3DEF 144 FN43 from FN31")
+  })
+}

@@ -521,3 +521,61 @@ test "a contact with commas is refused, and isn't dropped as a partial call" wit
     }
   })
 }
+
+test "a refused word with a digit stops contacts until a good :grid" with scenarios {
+  word = each(";gridFN32", "K1ABC,144,FN42")
+  input = ":grid FN31\nK1ABC 144 FN42\n{word}\nK1ABC 144 FN42\n:grid FN32\nK1ABC 144 FN42\n"
+  output = """
+    You are in FN31.
+    #1 K1ABC 144 FN42 from FN31: new mult. Score 1 (1 point x 1 mult)
+    You are in FN32.
+    #2 K1ABC 144 FN42 from FN32: ok. Score 2 (2 points x 1 mult)
+
+    """
+  errors = """
+    rover: line 3: type a call, a band and a grid, as in K1ABC 144 FN42
+    rover: line 4: set your own grid first, as in :grid FN31
+
+    """
+  with_tool(() => {
+    expect run_command("log", input: input)
+      == CommandResult { exit_code: 1, stdout: greeting + output, stderr: errors }
+  })
+}
+
+const two_contacts = """
+  2027-01-02T19:00:00Z K1ABC/R 144 FN31 FN42
+  2027-01-02T19:01:00Z W2XYZ 432 FN31 FN20
+
+  """
+const two_contacts_greeting = """
+  2 contacts in the log. Score 4 (2 points x 2 mults)
+  You are in FN31.
+
+  """
+
+test "a refused word with no digit leaves the operator's grid alone" with scenarios {
+  with_tool(() => {
+    write_file("log", two_contacts)
+    expect run_command("log", input: "ABC*\nN3DEF 144 FN42\n") == CommandResult {
+      exit_code: 1,
+      stdout: "{two_contacts_greeting}#3 N3DEF 144 FN42 from FN31: ok. Score 6 (3 points x 2 mults)\n",
+      stderr: "rover: line 1: type a call, a band and a grid, as in K1ABC 144 FN42\n",
+    }
+  })
+}
+
+test "letters, digits, / and ? are looked up, and succeed even with no match" with scenarios {
+  output = """
+      K1ABC/R    worked on 144 FN42
+      K1ABC/R    worked on 144 FN42
+      W2XYZ      worked on 432 FN20
+    No earlier call matches.
+
+    """
+  with_tool(() => {
+    write_file("log", two_contacts)
+    expect run_command("log", input: "1?c\n/r\nxyz\nQ9\n")
+      == CommandResult { stdout: two_contacts_greeting + output }
+  })
+}
