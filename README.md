@@ -47,7 +47,7 @@ If the log is moved or deleted during a run, a contact, a partial call or `:scor
 
 ## What's proved
 **What you type**
-- A line is taken as a contact exactly when it's a call, a band and a grid, and you have a grid of your own. The contact is the one that the line spells, sent from your grid. A line is a move exactly when it's `:grid` and a grid.
+- A line is taken as a contact exactly when it's a call, a band and a grid, and you have a grid of your own. The contact is the one that the line spells, sent from your grid. A line is a move exactly when it's `:grid` and a grid, and any other line whose first word is `:grid` is refused as one that may have been a move.
 - A line is a partial call exactly when it's one word of nothing but the letters A to Z in either case, digits, `/` and `?`. Any other line is refused, unless it's blank, `:score`, `:help` or `:quit`.
 - The loop that reads a pipe only gives exit code 0 if each line that it read was accepted and carried out.
 - A grid is accepted exactly when it's two letters from A to R, in either case, followed by two digits. A call is accepted exactly when it has only letters, digits and `/`, with a letter and a digit. No name means two bands.

@@ -62,6 +62,10 @@ pub fn parse(line: Str, own_grid: Grid?) -> Entry {
     (succeeds and result == :move(grid)) == is_move_to(line, grid)
   }
 
+  claim if fails and line.word_list() is [command, ..] and spells(command, ":GRID") {
+    fails Refusal.bad_move
+  }
+
   claim (succeeds and result is :search(_)) == is_partial_call(line)
 
   // No other line passes without a word, or a contact could be lost in it.
@@ -97,6 +101,9 @@ fn could_be_in_call(word: Str) -> Bool {
 // Whether a line that was refused may have been meant as a move, such as `:gird FN32` or
 // `grid FN32`. One with no digit names no grid, and one that begins with a call is a contact.
 pub fn Refusal.may_be_move(self, line: Str) -> Bool {
+  // The operator has left the old grid, even if the line names no new one.
+  claim if self is :bad_move { result }
+
   match self {
     :bad_move => true
     :unknown_command | :not_a_contact => {

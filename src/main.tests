@@ -579,3 +579,35 @@ test "letters, digits, / and ? are looked up, and succeed even with no match" wi
       == CommandResult { stdout: two_contacts_greeting + output }
   })
 }
+
+test "a refused :grid stops contacts, even if it has no digit" with scenarios {
+  input = """
+    :grid FN31
+    K1ABC 144 FN42
+    :grid FNEW
+    W2XYZ 432 FN20
+    :grid FN31
+    :grid
+    W2XYZ 432 FN20
+    :score
+    """
+  output = """
+    You are in FN31.
+    #1 K1ABC 144 FN42 from FN31: new mult. Score 1 (1 point x 1 mult)
+    You are in FN31.
+    1 contact in the log. Score 1 (1 point x 1 mult)
+
+    """
+  errors = """
+    rover: line 3: :grid takes two letters from A to R and two digits, as in :grid FN31
+    rover: line 4: set your own grid first, as in :grid FN31
+    rover: line 6: :grid takes two letters from A to R and two digits, as in :grid FN31
+    rover: line 7: set your own grid first, as in :grid FN31
+
+    """
+  with_tool(() => {
+    expect run_command("log", input: input)
+      == CommandResult { exit_code: 1, stdout: greeting + output, stderr: errors }
+    expect logged() == ["K1ABC 144 FN31 FN42"]
+  })
+}
