@@ -72,7 +72,7 @@ If the log is moved or deleted during a run, a contact, a partial call or `:scor
 
 ## What's only tested
 - That edits, including one that keeps the log's size, and a second logger's contacts are noticed, even in the middle of a line.
-- That the contacts reported as logged survive kills, power cuts and a failing disk, in simulation. Any two of those are tried together, but not all three: contacts can be lost if a line whose sync failed is never taken back (see NOTES.md). A power cut that keeps only the end of a line leaves a damaged line, which you have to delete.
+- That the contacts reported as logged survive kills, power cuts and a failing disk, in simulation. They're tried in pairs, and all three together. With all three, the only contacts excused are those logged after a line whose sync failed and that was never taken back (rule 6 in NOTES.md). A power cut that keeps only the end of a line leaves a damaged line, which you have to delete.
 - What happens when the log goes missing, which is tried before an entry, during a wait for another program, and at each of an entry's file operations.
 - That an unfinished last line is reported, and that the logged time is right.
 - Which names the bands have, completion, the list of matches, the history, and the rest of what's printed.

@@ -4,7 +4,8 @@ import sim
 import tasks
 import time
 import server/scenarios {
-  CommandResult, HostProcess, power_loss, read_file, run_command, start_command, wait, write_file,
+  CommandResult, HostProcess, main_host, power_loss, read_file, run_command, start_command, wait,
+  write_file,
 }
 
 const greeting = """
@@ -108,8 +109,7 @@ test "it doesn't start without a log that it can read" with scenarios {
 
 test "whatever fails, the contacts that were reported stay logged, and logging goes on"
     with scenarios {
-  // Any two of these are tried together, but not all three. A kill just after a failed sync leaves
-  // a line that the next run can't tell from a saved one, until the power fails (see NOTES.md).
+  // Any two of these are tried together, with no excuse. The next tests try all three.
   left_out: sim.FaultKind = each(:error, :crash, :power_loss)
   with_tool(() => {
     var reported = 0
@@ -126,6 +126,58 @@ test "whatever fails, the contacts that were reported stay logged, and logging g
     expect kept.size > reported
     expect kept.join(" ") is "N3DEF" | "K1ABC N3DEF" | "K1ABC W2XYZ N3DEF"
     expect resumed.stdout.contains("Score {kept.size} (")
+  })
+}
+
+const two_entries = ":grid FN31\nK1ABC 144 FN42\nW2XYZ 144 FN42"
+
+// Follows a faulty run of `two_entries` with another run, and then with a power cut. Returns
+// whether the first left a line whose sync failed, which is the one excuse for losing the second's
+// contact. A run stops at a failed sync, so the first one's contacts have no excuse.
+fn check_after_faults(faulty_output: Str) -> Bool {
+  has_unsaved_line = main_host().edit_disk(disk => disk.has_lost_writes())
+  resumed = run_command("log", input: ":grid FN31\nN3DEF 144 FN42")
+  expect resumed.exit_code == 0
+  power_loss()
+
+  reported = faulty_output.count("#")
+  kept = logged().filter(line => line.ends_with(" 144 FN31 FN42")).map(line => copy line[..5])
+  expect kept.size >= reported and "K1ABC W2XYZ".starts_with(kept[..reported].join(" "))
+  if not has_unsaved_line {
+    expect kept.size > reported
+    expect kept.join(" ") is "N3DEF" | "K1ABC N3DEF" | "K1ABC W2XYZ N3DEF"
+    expect resumed.stdout.contains("Score {kept.size} (")
+  }
+
+  has_unsaved_line
+}
+
+test "with errors, kills and power cuts together, only what follows an unsaved line can be lost"
+    with scenarios {
+  with_tool(() => {
+    ran = simulate(() => run_command("log", input: two_entries))
+    _ = check_after_faults(ran.stdout)
+  })
+}
+
+// `simulate` mostly tries one fault at a time, so this one makes sure of all three in every run.
+test "whichever change to the disk fails, and wherever a kill comes, a power cut loses no more"
+    with scenarios {
+  (change, operation) = (each(0..12), each(1..=80))
+  with_tool(() => {
+    main_host().edit_disk(disk => { disk.failing_changes = [change] })
+    (ran, killed) = sim.pause_at_file_operation(
+      operation,
+      1m,
+      () => run_command("log", input: two_entries),
+      caller => sim.kill(caller),
+    )
+    if operation == 80 { expect killed is none }  // So no operation was left out.
+    if change == 11 and killed is none { expect ran.exit_code == 0 }  // Nor was any change.
+
+    main_host().edit_disk(disk => { disk.failing_changes = [] })
+    was_excused = check_after_faults(ran.stdout)
+    if killed is none { expect not was_excused }
   })
 }
 
