@@ -663,3 +663,16 @@ test "a refused :grid stops contacts, even if it has no digit" with scenarios {
     expect logged() == ["K1ABC 144 FN31 FN42"]
   })
 }
+
+test "a log that's missing at the start is created, and the run goes on with it" with scenarios {
+  output = """
+    0 contacts in the log. Score 0 (0 points x 0 mults)
+    You are in FN31.
+    #1 K1ABC 144 FN42 from FN31: new mult. Score 1 (1 point x 1 mult)
+
+    """
+  with_tool(() => {
+    expect run_command("log", input: ":score\n:grid FN31\nK1ABC 144 FN42\n")
+      == CommandResult { stdout: greeting + output }
+  })
+}
