@@ -1,41 +1,34 @@
 # Notes
 
-## Open questions about the spec
-- **May the logger replace the log with a new copy, to keep rule 6 on a failing disk?** Here it only appends, as the spec says. If the disk fails to sync a line, and the logger is killed or the disk goes on failing before that line is taken back, the line reads as saved. A power cut can then lose it and about the next 100 contacts. Only a new copy is safe from it, but that needs a writable folder, and on a FAT card a power cut during the swap can lose the whole log.
-- **How is the score worked out?** The spec only says that a duplicate gets no points. Here every other contact is one point, and the score is points times multipliers. A multiplier is a grid received on a band, as in VHF contests. Higher bands earn no extra points, and nor do the grids that the operator visits.
-- **Where does the sent grid come from?** The operator types one grid for a contact, which is taken as the received one. The sent grid is the operator's own, and is set by a command.
-- **What is highlighted while only the call is known?** Being a duplicate depends on a band and a grid that aren't typed yet. So there are two highlights: one for a line that could still become a duplicate, and one for a line that is one. Neither shows until the whole call is typed. Highlighting the beginning of a worked call would warn sooner, but would light up at nearly every first letter.
-- **Is a duplicate logged?** Yes, for no points, since "each contact is appended to the log".
-- **Is `fn31` a grid?** Yes. Case is ignored in calls, bands and grids, and they're logged in capitals.
-- **Is K1ABC/R the same call as K1ABC?** No. Calls are compared whole.
-- **Should a last line with a mistake in it stop the logging?** Here any unreadable last line with no line break is taken for one that a crash cut short, even if it was typed by hand or the file isn't a log. It's reported, and marked `#unfinished` at the next contact. Refusing it would catch those mistakes, but would also stop the logger after more power cuts.
-- **Should a line that a power cut left zeros in be skipped?** Here it stops the logging until it's mended, unless the zeros are at the end of a contact or of the log, since they may be all that shows that contacts were lost.
-- **Should every entry read the whole log again?** Here it's only read if its size or times have changed, which can miss an edit of the same size within one tick of the disk's clock after a contact. That's up to two seconds on a FAT card. Reading it every time would close the gap, and slow each entry as the log grows.
-
 ## Rules that must always hold
 1. A contact is a duplicate exactly when an earlier one has the same call, band, sent grid and received grid.
 2. When either of us enters a new grid square, we can work each other again.
 3. A grid is accepted only as two letters from A to R followed by two digits.
 4. The score that I see is the one computed afresh from the whole log. A duplicate never changes it, and no contact lowers it.
 5. A duplicate is highlighted from the moment that I've typed its call.
-6. A contact that I've been told is logged stays in the log, even if the power fails.
+6. A contact that I've been told is logged stays in the log, even if the power fails. There's one limit. If the disk fails to sync a line, and the logger is killed or the disk goes on failing before that line is taken back, the line reads as saved. A power cut can then lose it and about the next 100 contacts.
 7. The logger never starts a fresh log in the middle of a run.
 8. From a pipe, exit code 0 means that every line that was read was blank, a command, a logged contact, or something that could be part of a call.
 
 ## Other rules
+- Case is ignored in calls, bands and grids, and they're logged in capitals.
+- Calls are compared whole, so K1ABC/R isn't K1ABC.
 - A call has only letters, digits and `/`, with at least one letter and one digit.
 - Two names for one band, such as 144 and 2M, are the same band. A band that README.md doesn't list is refused.
 - A new run starts in the grid that the log's last contact was sent from. A `:grid` with no contact after it isn't remembered.
+- A duplicate is logged, for no points. Higher bands earn no extra points, and nor do the grids that the operator visits.
+- Neither highlight shows until the whole call is typed.
 - A rover that returns to an earlier grid is a duplicate there.
 - A line of one word that doesn't begin with `:` is a partial call only if it has nothing but the letters A to Z in either case, digits, `/` and `?`. Any other is refused, as a line of two words is.
 - A partial call lists its ten best matches, and says how many more there are. Calls that have what was heard unbroken, apart from where there's a `?`, come first.
 - The dimmed suggestion needs the same case as the earlier line, and those from earlier runs are in capitals. Tab takes either case.
 - Times in the log are UTC, and play no part in duplicates or the score.
-- Changes that others make to the log are picked up at the next key, or from a pipe at the next contact, partial call or `:score`. While the log is damaged or missing, or another logger is writing to it, the highlight and completion go by the last good reading.
+- Changes that others make to the log are picked up at the next key, or from a pipe at the next contact, partial call or `:score`. While the log is damaged or missing, or another logger is writing to it, the highlight and completion go by the last good reading. An edit that keeps the log's size can be missed if it comes within one tick of the disk's clock after a contact, which is up to two seconds on a FAT card.
 - While the log is missing, `:grid`, `:help` and `:quit` still work. Any file that then gets its name is the log, and is read afresh. A log that's emptied or replaced counts as edited.
-- The logger never removes a saved line. A last line that's cut short doesn't count, is reported, and is marked `#unfinished` when the next contact is added. A marked line is skipped without a report, so take the mark off if you mend it.
+- The logger only appends. It never replaces the log, or removes a saved line.
+- A last line that can't be read and has no line break is taken for one that a crash cut short, even if it was typed by hand or the file isn't a log. It doesn't count, is reported, and is marked `#unfinished` when the next contact is added. A marked line is skipped without a report, so take the mark off if you mend it.
 - Zero bytes at the end of a contact's line, which a power cut can leave, are ignored. So is a byte-order mark at the start of the log.
-- Any other line of the log that can't be read is reported by its number, and nothing is logged until it's mended.
+- Any other line of the log that can't be read is reported by its number, and nothing is logged until it's mended. That includes a line that a power cut left zeros in.
 - At a terminal, a line that's refused, or that couldn't be saved, stays in the editor.
 - From a pipe, a refused line is reported and skipped, and the exit code is 1. After a refused `:grid`, contacts are refused until a good one, so that none is logged from the old grid. So they are after what may be a mistyped one, such as `:gird FN32`, `grid FN32` or `;gridFN32`: a refused line that has a digit, unless it begins with a call or is three words with no `:` in front. So `K1ABC,144,FN42` stops them too.
 - The exit code is 2 if the log can't be read at the start, or if it's missing or can't be read or written while entries come from a pipe.
