@@ -48,7 +48,7 @@ If the log is moved or deleted during a run, a contact, a partial call or `:scor
 ## What's proved
 **What you type**
 - A line is taken as a contact exactly when it's a call, a band and a grid, and you have a grid of your own. The contact is the one that the line spells, sent from your grid. A line is a move exactly when it's `:grid` and a grid, and any other line whose first word is `:grid` is refused as one that may have been a move.
-- A line is a partial call exactly when it's one word of nothing but the letters A to Z in either case, digits, `/` and `?`. Any other line is refused, unless it's blank, `:score`, `:help` or `:quit`.
+- A line is a partial call exactly when it's one word of nothing but the letters A to Z in either case, digits, `/` and `?`. A line that's none of those three is refused, unless it's blank, `:score`, `:help` or `:quit`.
 - The loop that reads a pipe only gives exit code 0 if each line that it read was accepted and carried out.
 - A grid is accepted exactly when it's two letters from A to R, in either case, followed by two digits. A call is accepted exactly when it has only letters, digits and `/`, with a letter and a digit. No name means two bands.
 - Your grid starts as the one that the log's last contact was sent from. A move sets it, and no other accepted entry changes it.
@@ -62,7 +62,7 @@ If the log is moved or deleted during a run, a contact, a partial call or `:scor
 - The dupe sheet holds just the contacts on the log's lines, in order, as a fresh reading would. A log is refused exactly when it has a damaged line, by the number of the first. A last line with no line break never counts as damaged, whatever is in it.
 - An added contact reads back after all the earlier ones, however the log ended.
 - Nothing is printed for a contact until it has been written and synced, or for `:score` or a partial call until the file has been checked for changes.
-- The step that creates a missing log runs only once. Every later turn at the file begins by finding that it's there, and doesn't wait between that and opening it.
+- The step that creates a missing log runs only once. Every later turn at the file begins by finding that it's there, and looks again after any wait for its lock.
 - The program only reads the log, locks it, adds to it, and takes back an addition whose sync failed. Only an entered contact adds to it, and only once each time that it's carried out. That the keyboard and the pipe carry out each line once is only tested.
 
 **Where the proofs stop**

@@ -35,7 +35,9 @@ pub fn LogFile.take_turn(edit self, take since: io.Bookmark?, wait: Duration) ->
   // open_appender creates a missing file, even after a wait. So it never waits, and each try has a
   // look of its own just before it.
   claim before io.open_appender(_, _, its_wait, _) {
-    its_wait == 0s and last LogFile.open_existing returned _
+    its_wait == 0s
+      and last LogFile.open_existing returned _
+      and after io.File.lock(_, _, _) returned _ { LogFile.open_existing returned _ }
   }
 
   var bookmark = since
@@ -60,6 +62,10 @@ pub fn LogFile.fail_if_missing(self) { _ = @open_existing() }
 
 // Nothing is written through the result, but a file has to be open to write to be locked.
 fn LogFile.open_existing(self) -> io.File {
+  claim if succeeds {
+    any io.open_to_write(_, _, _) returned file { file.name == @path.display() }
+  }
+
   file = io.open_to_write(@path, create: false) catch e {
     if e.reason is :missing | :not_folder { fail MissingLog {} }
     fail e
