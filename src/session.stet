@@ -134,6 +134,7 @@ fn receipt(contact: Contact, outcome: Outcome, sheet: Sheet) -> Text {
 
   verdict = match outcome {
     :duplicate => "DUPE"
+    :no_points => "no points"
     :point => "ok"
     :point_and_multiplier => "new mult"
   }

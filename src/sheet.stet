@@ -1,6 +1,7 @@
 // The dupe sheet: every contact so far, which ones are duplicates, and the score.
 
 import ./contact { Band, Contact, Grid }
+import ./contest { Contest }
 
 // The spec's rule for a duplicate.
 pub spec fn repeats(earlier: [Contact], contact: Contact) -> Bool {
@@ -12,42 +13,80 @@ pub spec fn repeats(earlier: [Contact], contact: Contact) -> Bool {
   }
 }
 
+// The contests' table of points, by the bands' names. With no contest, each band is worth 1.
+pub spec fn worth(contest: Contest?, band: Band) -> Int {
+  opaque
+
+  claim 0 <= result <= 8
+  claim if contest is none { result == 1 }
+
+  entered = contest else return 1
+  is_january = entered.month.label == "JAN"
+  match band.label {
+    "160M" | "80M" | "60M" | "40M" | "30M" | "20M" | "17M" | "15M" | "12M" | "10M" | "4M" => 0
+    "50" | "144" => 1
+    "222" | "432" => 2
+    "902" | "1.2G" => if is_january { 4 } else { 3 }
+    else => if is_january { 8 } else { 4 }
+  }
+}
+
+spec fn is_roving(contest: Contest?) -> Bool {
+  contest is some(entered) and entered.call.bytes is [.., '/', 'R']
+}
+
 spec fn has_multiplier(log: [Contact], band: Band, grid: Grid) -> Bool {
   any other in log { other.band == band and other.received == grid }
 }
 
-// Each contact that isn't a duplicate is a point.
-spec fn points_of(log: [Contact]) -> Int {
-  last = log.last() else return 0
-  earlier = log[..log.size - 1]
-  points_of(earlier) + if repeats(earlier, last) { 0 } else { 1 }
+spec fn has_sent_from(contest: Contest?, log: [Contact], grid: Grid) -> Bool {
+  any other in log { worth(contest, other.band) > 0 and other.sent == grid }
 }
 
-// Each grid is a multiplier once on each band.
-spec fn multipliers_of(log: [Contact]) -> Int {
+// Each contact that isn't a duplicate earns what its band is worth.
+pub spec fn points_of(contest: Contest?, log: [Contact]) -> Int {
   last = log.last() else return 0
   earlier = log[..log.size - 1]
-  multipliers_of(earlier) + if has_multiplier(earlier, last.band, last.received) { 0 } else { 1 }
+  points_of(contest, earlier) + if repeats(earlier, last) { 0 } else { worth(contest, last.band) }
 }
 
-pub type Outcome = duplicate | point | point_and_multiplier
+// Each grid is a multiplier once on each of the contest's bands. A rover gets one more for each
+// grid from which it has used one of those.
+pub spec fn multipliers_of(contest: Contest?, log: [Contact]) -> Int {
+  last = log.last() else return 0
+  earlier = log[..log.size - 1]
+  if worth(contest, last.band) == 0 { return multipliers_of(contest, earlier) }
+
+  multipliers_of(contest, earlier)
+    + (if has_multiplier(earlier, last.band, last.received) { 0 } else { 1 })
+    + if is_roving(contest) and not has_sent_from(contest, earlier, last.sent) { 1 } else { 0 }
+}
+
+pub type Outcome = duplicate | no_points | point | point_and_multiplier
 
 pub type Sheet {
+  pub readonly contest: Contest?,
   pub readonly contacts: List<Contact> = [],
   worked: Set<Contact> = Set(),
+  point_total: Size = 0,
   band_grids: Set<(Band, Grid)> = Set(),
+  roved_grids: Set<Grid> = Set(),
 }
   claim every contact: Contact { @worked.has(contact) == repeats(@contacts, contact) }
   claim every band: Band, grid: Grid {
-    @band_grids.has((band, grid)) == has_multiplier(@contacts, band, grid)
+    @band_grids.has((band, grid))
+      == (worth(@contest, band) > 0 and has_multiplier(@contacts, band, grid))
   }
-  claim @worked.size == points_of(@contacts)
-  claim @band_grids.size == multipliers_of(@contacts)
+  claim every grid: Grid {
+    @roved_grids.has(grid) == (is_roving(@contest) and has_sent_from(@contest, @contacts, grid))
+  }
+  claim @point_total == points_of(@contest, @contacts)
+  claim @band_grids.size + @roved_grids.size == multipliers_of(@contest, @contacts)
 
-pub fn Sheet.new() -> Sheet {
-  claim result.contacts.is_empty()
+pub fn Sheet.new(contest: Contest? = none) -> Sheet {
+  claim result.contest == contest and result.contacts.is_empty()
 
-  Sheet {}
+  Sheet { contest }
 }
 
 pub fn Sheet.is_duplicate(self, contact: Contact) -> Bool {
@@ -57,48 +96,64 @@ pub fn Sheet.is_duplicate(self, contact: Contact) -> Bool {
 }
 
 pub fn Sheet.points(self) -> Size {
-  claim result == points_of(@contacts)
+  claim result == points_of(@contest, @contacts)
 
-  @worked.size
+  @point_total
 }
 
 pub fn Sheet.multipliers(self) -> Size {
-  claim result == multipliers_of(@contacts)
+  claim result == multipliers_of(@contest, @contacts)
 
-  @band_grids.size
+  @band_grids.size + @roved_grids.size
 }
 
 pub fn Sheet.score(self) -> Int {
-  claim result == points_of(@contacts) * multipliers_of(@contacts)
+  claim result == points_of(@contest, @contacts) * multipliers_of(@contest, @contacts)
 
   @points() * @multipliers()
 }
 
 pub fn Sheet.add(edit self, contact: Contact) -> Outcome {
-  claim @contacts == old @contacts + [contact]
+  claim @contest == old @contest and @contacts == old @contacts + [contact]
   claim (result is :duplicate) == repeats(old @contacts, contact)
-  claim (result is :point_and_multiplier)
-    == not has_multiplier(old @contacts, contact.band, contact.received)
+  claim (result is :no_points)
+    == (worth(@contest, contact.band) == 0 and not repeats(old @contacts, contact))
+  claim (result is :point_and_multiplier) == (@multipliers() > (old self).multipliers())
 
-  // A duplicate leaves the score alone, and any other contact raises it.
-  claim if result is :duplicate {
+  // A duplicate or a contact outside the contest leaves the score alone, and any other raises it.
+  claim if result is :duplicate | :no_points {
     @score() == (old self).score()
   } else {
     @score() > (old self).score()
   }
 
-  outcome: Outcome = if @is_duplicate(contact) {
-    :duplicate
-  } else if @band_grids.has((contact.band, contact.received)) {
-    :point
-  } else {
-    :point_and_multiplier
+  is_duplicate = @is_duplicate(contact)
+  points = @contest?.points(contact.band) else 1
+  earlier_multipliers = @multipliers()
+  @contacts.push(contact)
+  if is_duplicate { return :duplicate }
+
+  @worked.add(contact)
+  if points == 0 { return :no_points }
+
+  @point_total += points
+  @band_grids.add((contact.band, contact.received))
+  if @contest is some(contest) and contest.is_rover() { @roved_grids.add(contact.sent) }
+  if @multipliers() > earlier_multipliers { :point_and_multiplier } else { :point }
+}
+
+// Scores the earlier contacts again, by this contest's rules.
+pub fn Sheet.enter(edit self, contest: Contest) {
+  claim @contest == contest and @contacts == old @contacts
+
+  var rescored = Sheet(contest)
+  for at, contact in @contacts {
+    invariant rescored.contest == contest and rescored.contacts == @contacts[..at]
+
+    _ = rescored.add(contact)
   }
 
-  @contacts.push(contact)
-  @worked.add(contact)
-  @band_grids.add((contact.band, contact.received))
-  outcome
+  self = rescored
 }
 
 // Nobody is turned away after a move: a station can be worked from a grid that's new for the
