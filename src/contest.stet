@@ -1,6 +1,6 @@
-// The ARRL VHF contests: which one the operator is in, and what a contact on each band is worth.
+// The ARRL VHF contests and their modes: how each is spelled, and what each band is worth.
 
-import ./contact { Band, Call }
+import ./contact { Band, Call, parse_call, spells }
 
 pub table Month | label: Str {
   january       | "JAN"
@@ -8,8 +8,43 @@ pub table Month | label: Str {
   september     | "SEP"
 }
 
+pub table Mode | label: Str {
+  cw           | "CW"
+  phone        | "PH"
+  fm           | "FM"
+  digital      | "DG"
+}
+
 // The operator's own call, and the month of the contest.
 pub data Contest { call: Call, month: Month }
+
+// Reads the words after `:contest`.
+pub fn parse_contest(words: [Str]) -> Contest? {
+  claim every contest: Contest {
+    (result == contest)
+      == (words is [call, month]
+        and spells(call, contest.call)
+        and spells(month, contest.month.label))
+  }
+
+  [call_word, month_word] = words else return none
+  name = month_word.upper_ascii()
+  Contest {
+    call: parse_call(call_word) catch _ { return none },
+    month: try Month.all.first_where(each_month => each_month.label == name),
+  }
+}
+
+// Reads the words after `:mode`.
+pub fn parse_mode(words: [Str]) -> Mode? {
+  claim every mode: Mode {
+    (result == mode) == (words is [word] and spells(word, mode.label))
+  }
+
+  [mode_word] = words else return none
+  name = mode_word.upper_ascii()
+  Mode.all.first_where(mode => mode.label == name)
+}
 
 pub fn Contest.title(self) -> Text { "ARRL-VHF-{@month.label}" }
 

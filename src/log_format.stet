@@ -1,20 +1,24 @@
 // The log's text. It has a line for each contact, with its time, call, band, sent grid and
-// received grid:
+// received grid, and one for each time that the contest or the mode was set:
 //
+//     2027-01-16T19:00:05Z :contest K2ROV/R JAN
+//     2027-01-16T19:01:40Z :mode CW
 //     2027-01-16T19:02:11Z K1ABC/R 144 FN31 FN42
 
 part proofs/log_format
 
 import time
 import ./contact { Contact, parse_band, parse_call, parse_grid, spells, spells_band }
+import ./contest { parse_contest, parse_mode }
 import ./proofs/words as word_lemmas
+import ./record { Fact, Record }
 import ./sheet { Sheet }
 
 // Ends a line that a crash cut short, so that it's skipped from then on without being removed.
 const unfinished_mark = " #unfinished"
 
-// After a power cut, an unfinished write may read as zeros. If the contact before it had no line
-// break, they follow that contact directly, and mustn't spoil it.
+// After a power cut, an unfinished write may read as zeros. If the record before it had no line
+// break, they follow that record directly, and mustn't spoil it.
 const lost_bytes = ascii_set("\u{0}")
 
 // Some editors put this at the start of a file, where it can't be seen.
@@ -27,33 +31,45 @@ pub fn text_of(file: [u8]) -> [u8] {
   file.strip_prefix(byte_order_mark) else file
 }
 
-// How the log ends. After a crash or a hand edit, its last line may have no line break. A contact
-// ends with a grid, whose size is fixed, so a part of one can't be taken for a whole one.
-pub type Ending = line_break | whole_contact | unfinished_line
+// How the log ends. After a crash or a hand edit, its last line may have no line break. A record
+// ends with a grid, a month or a mode, whose size is fixed, so a part of one can't be taken for a
+// whole one.
+pub type Ending = line_break | whole_record | unfinished_line
 
-pub data Contents { sheet: Sheet, ending: Ending }
+pub data Contents { records: List<Record>, sheet: Sheet, ending: Ending }
 pub data DamagedLine { number: Int }
 
 pub DamagedLine is Shown {
   fn text(self) -> LogLine {
-    "line {@number} of the log isn't TIME CALL BAND SENT RECEIVED"
+    "line {@number} of the log isn't TIME CALL BAND SENT RECEIVED, TIME :contest CALL NAME or TIME :mode MODE"
   }
 }
 
-// Whether the line is a time and then this contact's fields.
-spec fn records(line: [u8], contact: Contact) -> Bool {
+// Whether the line is this record's time and then its fact.
+spec fn states(line: [u8], record: Record) -> Bool {
   text = line.trim_end_chars(lost_bytes)
+  words = text.word_list()
   is_utf8(text)
-    and text.word_list() is [logged_at, call, band, sent, received]
-    and time.is_valid_timestamp(logged_at)
-    and spells(call, contact.call)
-    and spells_band(band, contact.band)
-    and spells(sent, contact.sent)
-    and spells(received, contact.received)
+    and words is [logged_at, ..]
+    and time.parsed_timestamp(logged_at) is some((seconds, nanos, _))
+    and record.logged_at.to_parts() == (seconds, nanos)
+    and match record.fact {
+      :contact(contact) => words is [_, call, band, sent, received]
+        and spells(call, contact.call)
+        and spells_band(band, contact.band)
+        and spells(sent, contact.sent)
+        and spells(received, contact.received)
+      :contest(contest) => words is [_, command, call, month]
+        and spells(command, ":CONTEST")
+        and spells(call, contest.call)
+        and spells(month, contest.month.label)
+      :mode(mode) =>
+        words is [_, command, name] and spells(command, ":MODE") and spells(name, mode.label)
+    }
 }
 
-spec fn is_contact(line: [u8]) -> Bool {
-  any contact: Contact { records(line, contact) }
+spec fn is_record(line: [u8]) -> Bool {
+  any record: Record { states(line, record) }
 }
 
 spec fn is_blank(line: [u8]) -> Bool {
@@ -67,16 +83,16 @@ spec fn is_marked(line: [u8]) -> Bool {
 }
 
 spec fn is_damaged(line: [u8]) -> Bool {
-  not (is_blank(line) or is_contact(line) or is_marked(line))
+  not (is_blank(line) or is_record(line) or is_marked(line))
 }
 
-// Whether the lines record just these contacts, in this order.
-spec fn record_all(lines: [List<u8>], contacts: [Contact]) -> Bool {
+// Whether the lines state just these records, in this order.
+spec fn state_all(lines: [List<u8>], records: [Record]) -> Bool {
   opaque
 
-  contact_lines = lines.filter(line => is_contact(line))
-  contact_lines.size == contacts.size
-    and every i, contact in contacts { records(contact_lines[i], contact) }
+  record_lines = lines.filter(line => is_record(line))
+  record_lines.size == records.size
+    and every i, record in records { states(record_lines[i], record) }
 }
 
 // What follows the last line break may have been cut short, so it never counts as damage.
@@ -90,41 +106,44 @@ spec fn ending_of(log: [u8]) -> Ending {
   last = lines[lines.size - 1]
   if is_blank(last) {
     :line_break
-  } else if is_contact(last) {
-    :whole_contact
+  } else if is_record(last) {
+    :whole_record
   } else {
     :unfinished_line
   }
 }
 
-// Whether the log has no damaged line, holds just these contacts, and ends in this way.
-pub spec fn holds(log: [u8], contacts: [Contact], ending: Ending) -> Bool {
+// Whether the log has no damaged line, holds just these records, and ends in this way.
+pub spec fn holds(log: [u8], records: [Record], ending: Ending) -> Bool {
   opaque
 
-  is_readable(log) and record_all(log.parts('\n'), contacts) and ending == ending_of(log)
+  is_readable(log) and state_all(log.parts('\n'), records) and ending == ending_of(log)
 }
 
 pub fn read(log: [u8]) -> Contents {
   claim succeeds == is_readable(log)
-  claim if succeeds { holds(log, result.sheet.contacts, result.ending) }
+  claim if succeeds {
+    holds(log, result.records, result.ending) and result.sheet.sums_up(result.records)
+  }
+
   claim if fails DamagedLine { number } {
     log.parts('\n').find_where(line => is_damaged(line)) == number - 1
   }
 
-  var sheet = Sheet(), ending = Ending.line_break
+  var records = List<Record>(), ending = Ending.line_break
   lines = log.split('\n').list()
   for index, line in lines {
-    invariant record_all(log.parts('\n')[..index], sheet.contacts)
+    invariant state_all(log.parts('\n')[..index], records)
     invariant every i in 0..min(index, lines.size - 1) { not is_damaged(lines[i]) }
     invariant ending == if index == lines.size { ending_of(log) } else { :line_break }
 
-    proof next_line(log.parts('\n'), index, sheet.contacts)
+    proof next_line(log.parts('\n'), index, records)
     if line.trim().is_empty() { continue }
 
     is_last = index == lines.size - 1
-    if parse_line(line) is some(contact) {
-      _ = sheet.add(contact)
-      if is_last { ending = :whole_contact }
+    if parse_line(line) is some(record) {
+      records.push(record)
+      if is_last { ending = :whole_record }
     } else if is_last {
       ending = :unfinished_line
     } else if not has_mark(line) {
@@ -132,22 +151,24 @@ pub fn read(log: [u8]) -> Contents {
     }
   }
 
-  Contents { sheet, ending }
+  sheet = Sheet.of(records)
+  Contents { records, sheet, ending }
 }
 
-// A sheet that's been kept in step with a log has the contacts and the score of a fresh reading.
-pub proof fn same_as_afresh(log: [u8], sheet: Sheet, ending: Ending) {
-  require log.size <= Size.max_items() and holds(log, sheet.contacts, ending)
+// A sheet that's been kept in step with a log has the contest, the mode, the contacts and the score
+// of a fresh reading.
+pub proof fn same_as_afresh(log: [u8], records: [Record], sheet: Sheet, ending: Ending) {
+  require log.size <= Size.max_items() and holds(log, records, ending) and sheet.sums_up(records)
 
   claim if read(log) returns fresh {
-    fresh.sheet.contacts == sheet.contacts
+    fresh.sheet.contest == sheet.contest
+      and fresh.sheet.mode == sheet.mode
+      and fresh.sheet.contacts == sheet.contacts
       and fresh.sheet.points() == sheet.points()
       and fresh.sheet.multipliers() == sheet.multipliers()
   }
 
-  if read(log) returns fresh {
-    one_reading(log.parts('\n'), fresh.sheet.contacts, sheet.contacts)
-  }
+  if read(log) returns fresh { one_reading(log.parts('\n'), fresh.records, records) }
 }
 
 fn has_mark(line: [u8]) -> Bool {
@@ -156,78 +177,93 @@ fn has_mark(line: [u8]) -> Bool {
   line.trim_end().ends_with(unfinished_mark)
 }
 
-fn parse_line(line: [u8]) -> Contact? {
-  claim every contact: Contact { (result == contact) == records(line, contact) }
+fn parse_line(line: [u8]) -> Record? {
+  claim every record: Record { (result == record) == states(line, record) }
 
   text = try line.trim_end_chars(lost_bytes).utf8()
-  [logged_at, call, band, sent, received] = text.words().list() else return none
-  _ = try time.parse(logged_at)
-  Contact {
+  words = text.words().list()
+  logged_at = time.Timestamp.parse(try words.first()) catch _ { return none }
+  Record { logged_at, fact: try parse_fact(words[1..]) }
+}
+
+fn parse_fact(words: [Str]) -> Fact? {
+  first = try words.first()
+  if first.equals_no_case_ascii(":contest") { return :contest(try parse_contest(words[1..])) }
+  if first.equals_no_case_ascii(":mode") { return :mode(try parse_mode(words[1..])) }
+
+  [call, band, sent, received] = words else return none
+  contact = Contact {
     call: parse_call(call),
     band: parse_band(band),
     sent: parse_grid(sent),
     received: parse_grid(received),
   } catch _ {
-    none
+    return none
   }
+
+  :contact(contact)
 }
 
 spec fn opening_for(ending: Ending) -> [u8] {
   match ending {
     :line_break => []
-    :whole_contact => ['\n']
+    :whole_record => ['\n']
     :unfinished_line => unfinished_mark.bytes + ['\n']
   }
 }
 
-pub spec fn is_addition(text: [u8], ending: Ending, contact: Contact) -> Bool {
+pub spec fn is_addition(text: [u8], ending: Ending, record: Record) -> Bool {
   any line: List<u8> {
-    records(line, contact) and not line.has('\n') and text == opening_for(ending) + line + ['\n']
+    states(line, record) and not line.has('\n') and text == opening_for(ending) + line + ['\n']
   }
 }
 
-// An added contact reads back after all the earlier ones, and nothing else is gained or lost.
-pub proof fn reads_back(
-  log: [u8],
-  contacts: [Contact],
-  ending: Ending,
-  text: [u8],
-  contact: Contact,
-) {
-  require holds(log, contacts, ending) and is_addition(text, ending, contact)
+// An added record reads back after all the earlier ones, and nothing else is gained or lost.
+pub proof fn reads_back(log: [u8], records: [Record], ending: Ending, text: [u8], record: Record) {
+  require holds(log, records, ending) and is_addition(text, ending, record)
 
-  claim holds(log + text, contacts + [contact], :line_break)
+  claim holds(log + text, records + [record], :line_break)
 
   prove every line: List<u8> {
-    if records(line, contact) and not line.has('\n') {
-      holds(log + (opening_for(ending) + line + ['\n']), contacts + [contact], :line_break)
+    if states(line, record) and not line.has('\n') {
+      holds(log + (opening_for(ending) + line + ['\n']), records + [record], :line_break)
     }
   } by {
-    if records(line, contact) and not line.has('\n') {
-      line_added(log, contacts, ending, line, contact)
+    if states(line, record) and not line.has('\n') {
+      line_added(log, records, ending, line, record)
     }
   }
 }
 
-// Returns the text that adds a contact to a log with this ending.
-pub fn addition(ending: Ending, contact: Contact, now: Moment) -> Text {
-  claim is_addition(result, ending, contact)
+// Returns the text that adds a record to a log with this ending.
+pub fn addition(ending: Ending, record: Record) -> Text {
+  proved require record.logged_at.to_parts().1 == 0
+
+  claim is_addition(result, ending, record)
 
   opening = match ending {
     :line_break => ""
-    :whole_contact => "\n"
+    :whole_record => "\n"
     :unfinished_line => "{unfinished_mark}\n"
   }
 
-  line = format_line(contact, now)
+  line = format_line(record)
   "{opening}{line}\n"
 }
 
-fn format_line(contact: Contact, now: Moment) -> Text {
-  claim records(result, contact) and not result.has('\n')
+fn format_line(record: Record) -> Text {
+  proved require record.logged_at.to_parts().1 == 0
 
-  logged_at = time.Timestamp.of(now).format_fixed(0)
-  proof time.timestamp_round_trip(time.seconds_and_nanos(now).0, [], 0)
-  proof fields_read_back(logged_at, contact)
-  "{logged_at} {contact.call} {contact.band.label} {contact.sent} {contact.received}"
+  claim states(result, record) and not result.has('\n')
+
+  logged_at = record.logged_at.format_fixed(0)
+  proof time.timestamp_round_trip(record.logged_at.to_parts().0, [], 0)
+  match record.fact {
+    :contact(contact) => {
+      proof fields_read_back(logged_at, contact)
+      "{logged_at} {contact.call} {contact.band.label} {contact.sent} {contact.received}"
+    }
+    :contest(contest) => "{logged_at} :contest {contest.call} {contest.month.label}"
+    :mode(mode) => "{logged_at} :mode {mode.label}"
+  }
 }

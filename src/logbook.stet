@@ -5,6 +5,7 @@ import io
 import ./contact { Contact }
 import ./log_file { LogFile }
 import ./log_format
+import ./record { Record }
 import ./sheet { Outcome, Sheet, repeats }
 
 pub type Logbook {
@@ -15,8 +16,9 @@ pub type Logbook {
   bookmark: io.Bookmark? = none,
   // The file's text as it was last read, and what has been added to it since.
   pub readonly text: ProofOnly<List<u8>> = proof_only([]),
+  pub readonly records: ProofOnly<List<Record>> = proof_only([]),
 }
-  claim log_format.holds(@text, @sheet.contacts, @ending)
+  claim log_format.holds(@text, @records, @ending) and @sheet.sums_up(@records)
   claim every method { @file.path == old @file.path }
 
 // Whether there was one turn at the file, which found this text. That's what was known before if
@@ -70,7 +72,9 @@ pub fn Logbook.add(edit self, contact: Contact) -> Outcome {
     any io.Appender.add(_, added) returned _ {
       @text.ends_with(added)
         and was_found(@file.path, old @text, @text[..@text.size - added.size])
-        and any ending: log_format.Ending { log_format.is_addition(added, ending, contact) }
+        and @records.last() is some(last)
+        and last.fact == :contact(contact)
+        and any ending: log_format.Ending { log_format.is_addition(added, ending, last) }
     }
   }
 
@@ -83,14 +87,16 @@ pub fn Logbook.add(edit self, contact: Contact) -> Outcome {
   claim if fails { @bookmark is none }
 
   var turn = @take_turn()
-  addition = log_format.addition(@ending, contact, Clock.now())
-  proof log_format.reads_back(@text, @sheet.contacts, @ending, addition, contact)
+  record = Record(Clock.now(), :contact(contact))
+  addition = log_format.addition(@ending, record)
+  proof log_format.reads_back(@text, @records, @ending, addition, record)
   save(edit turn, addition) catch e {
     if e.reason is :changed { @file.fail_if_missing() }  // It may have gone during the turn.
     fail e
   }
 
   (@text, @ending) = (proof_only(@text + turn.added), :line_break)
+  @records = proof_only(@records + [record])
   @bookmark = turn.into_bookmark()
   @sheet.add(contact)
 }
@@ -110,8 +116,9 @@ fn Logbook.take_turn(edit self, wait: Duration = forever) -> io.Appender {
   if turn.change is not :same {
     file = turn.file.read_all()
     found = log_format.text_of(file)
-    log_format.Contents { sheet, ending } = log_format.read(found)
-    (@text, @sheet, @ending) = (proof_only(found), sheet, ending)
+    log_format.Contents { records, sheet, ending } = log_format.read(found)
+    (@text, @records) = (proof_only(found), proof_only(records))
+    (@sheet, @ending) = (sheet, ending)
     if @ending is :unfinished_line {
       Log.line("the log's last line is unfinished, and doesn't count")
     }

@@ -94,8 +94,9 @@ test "logging goes on after an editor has put a byte-order mark in front" {
 
 test "however an editor saves the log as UTF-8, it keeps its contacts and takes more" {
   contacts = [rover, fixed].first_items(each(0..=2)).map(contact => copy contact)
-  lines =
-    contacts.map(contact => copy log_format.addition(:line_break, contact, Clock.now()).trim())
+  lines = contacts.map(
+    contact => copy log_format.addition(:line_break, Record(Clock.now(), :contact(contact))).trim()
+  )
   (mark, line_break) = (each("", "\u{feff}"), each("\n", "\r\n"))
   saved = "{mark}{lines.join(line_break)}{each("", line_break)}"
   io.save("log", saved)

@@ -14,6 +14,8 @@ const greeting = """
 
   """
 
+const line_forms = "TIME CALL BAND SENT RECEIVED, TIME :contest CALL NAME or TIME :mode MODE"
+
 fn with_tool(scene: fn()) { scenarios.run(main, autostart: false, scene) }
 
 // Returns the log's lines without their times.
@@ -100,10 +102,8 @@ test "it doesn't start without a log that it can read" with scenarios {
   with_tool(() => {
     expect run_command("").exit_code == 2
     write_file("log", "shopping list\n")
-    expect run_command("log") == CommandResult {
-      exit_code: 2,
-      stderr: "rover: line 1 of the log isn't TIME CALL BAND SENT RECEIVED\n",
-    }
+    expect run_command("log")
+      == CommandResult { exit_code: 2, stderr: "rover: line 1 of the log isn't {line_forms}\n" }
   })
 }
 
@@ -272,7 +272,7 @@ test "no score or match is shown from a log that an edit has damaged" with scena
     each(Editor.all).save(first_line + "oops\n")
     expect reply(logger, each(":score", "K1AB", "W2XYZ 50 FN20")) == ""
     expect logger.exit_code() == 2
-    expect logger.stderr() == "rover: line 2 of the log isn't TIME CALL BAND SENT RECEIVED\n"
+    expect logger.stderr() == "rover: line 2 of the log isn't {line_forms}\n"
     expect read_file("log") == first_line + "oops\n"
   })
 }
@@ -674,5 +674,30 @@ test "a log that's missing at the start is created, and the run goes on with it"
   with_tool(() => {
     expect run_command("log", input: ":score\n:grid FN31\nK1ABC 144 FN42\n")
       == CommandResult { stdout: greeting + output }
+  })
+}
+
+const contest_line = "2027-01-16T18:58:00Z :contest K2ROV/R JAN\n"
+const mode_line = "2027-01-16T18:59:00Z :mode CW\n"
+const contest_reply = "K2ROV/R is in ARRL-VHF-JAN as a rover.\n"
+
+test "a run starts with the log's contest and then its mode, each only if there's one"
+    with scenarios {
+  (contest, contest_text, score) =
+    each(("", "", "1 (1 point x 1 mult)"), (contest_line, contest_reply, "2 (1 point x 2 mults)"))
+  (mode, mode_text) = each(("", ""), (mode_line, "Mode is CW.\n"))
+  with_tool(() => {
+    write_file("log", "{first_line}{mode}{contest}")
+    expect run_command("log") == CommandResult {
+      stdout: "{contest_text}{mode_text}1 contact in the log. Score {score}\nYou are in FN31.\n",
+    }
+  })
+}
+
+test "the next entry sees a contest that was corrected by hand" with scenarios {
+  with_running_logger(contest_line + first_line, logger => {
+    each(Editor.all).save(contest_line.replace("/R JAN", "/M JUN") + first_line)
+    expect reply(logger, "K1ABC 902 FN42")
+      == "#2 K1ABC 902 FN42 from FN31: new mult. Score 8 (4 points x 2 mults)\n"
   })
 }

@@ -3,6 +3,7 @@
 import io
 import ./calls
 import ./contact { Contact, Grid }
+import ./contest { Contest, Mode }
 import ./entry { Entry }
 import ./logbook { Logbook }
 import ./sheet { Outcome, Sheet, repeats }
@@ -22,6 +23,8 @@ pub fn Session.start(path: Path) -> Session {
 
   logbook = Logbook.open(path)
   own_grid = logbook.sheet.contacts.last()?.sent
+  if logbook.sheet.contest is some(contest) { Console.print(contest_sentence(contest)) }
+  if logbook.sheet.mode is some(mode) { Console.print(mode_sentence(mode)) }
   Console.print(summary(logbook.sheet))
   Console.print(
     if own_grid is some(grid) {
@@ -121,6 +124,13 @@ pub fn Session.run(edit self, typed: Entry) -> Bool {
 }
 
 fn location(grid: Grid) -> Text { "You are in {grid}." }
+
+fn contest_sentence(contest: Contest) -> Text {
+  category = if contest.is_rover() { "a rover" } else { "a fixed station" }
+  "{contest.call} is in {contest.title()} as {category}."
+}
+
+fn mode_sentence(mode: Mode) -> Text { "Mode is {mode.label}." }
 
 fn summary(sheet: Sheet) -> Text {
   claim result.ends_with(score(sheet))

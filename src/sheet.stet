@@ -1,7 +1,8 @@
-// The dupe sheet: every contact so far, which ones are duplicates, and the score.
+// The dupe sheet: the contest, the mode, every contact so far, which are duplicates, and the score.
 
 import ./contact { Band, Contact, Grid }
-import ./contest { Contest }
+import ./contest { Contest, Mode }
+import ./record { Record, contacts_of, contest_of, mode_of }
 
 // The spec's rule for a duplicate.
 pub spec fn repeats(earlier: [Contact], contact: Contact) -> Bool {
@@ -66,6 +67,7 @@ pub type Outcome = duplicate | no_points | point | point_and_multiplier
 
 pub type Sheet {
   pub readonly contest: Contest?,
+  pub readonly mode: Mode?,
   pub readonly contacts: List<Contact> = [],
   worked: Set<Contact> = Set(),
   point_total: Size = 0,
@@ -83,10 +85,39 @@ pub type Sheet {
   claim @point_total == points_of(@contest, @contacts)
   claim @band_grids.size + @roved_grids.size == multipliers_of(@contest, @contacts)
 
-pub fn Sheet.new(contest: Contest? = none) -> Sheet {
-  claim result.contest == contest and result.contacts.is_empty()
+pub fn Sheet.new(contest: Contest? = none, mode: Mode? = none) -> Sheet {
+  claim result.contest == contest and result.mode == mode and result.contacts.is_empty()
 
-  Sheet { contest }
+  Sheet { contest, mode }
+}
+
+pub spec fn Sheet.sums_up(self, records: [Record]) -> Bool {
+  @contest == contest_of(records)
+    and @mode == mode_of(records)
+    and @contacts == contacts_of(records)
+}
+
+// Finds the contest first, so that each contact is scored once however often that was changed.
+pub fn Sheet.of(records: [Record]) -> Sheet {
+  claim result.sums_up(records)
+
+  var contest: Contest? = none, mode: Mode? = none
+  for at, record in records {
+    invariant contest == contest_of(records[..at]) and mode == mode_of(records[..at])
+
+    if record.fact is :contest(entered) { contest = entered }
+    if record.fact is :mode(chosen) { mode = chosen }
+  }
+
+  var sheet = Sheet(contest, mode)
+  for at, record in records {
+    invariant sheet.contest == contest and sheet.mode == mode
+    invariant sheet.contacts == contacts_of(records[..at])
+
+    if record.fact is :contact(contact) { _ = sheet.add(contact) }
+  }
+
+  sheet
 }
 
 pub fn Sheet.is_duplicate(self, contact: Contact) -> Bool {
@@ -114,7 +145,8 @@ pub fn Sheet.score(self) -> Int {
 }
 
 pub fn Sheet.add(edit self, contact: Contact) -> Outcome {
-  claim @contest == old @contest and @contacts == old @contacts + [contact]
+  claim @contest == old @contest and @mode == old @mode
+  claim @contacts == old @contacts + [contact]
   claim (result is :duplicate) == repeats(old @contacts, contact)
   claim (result is :no_points)
     == (worth(@contest, contact.band) == 0 and not repeats(old @contacts, contact))
@@ -144,11 +176,12 @@ pub fn Sheet.add(edit self, contact: Contact) -> Outcome {
 
 // Scores the earlier contacts again, by this contest's rules.
 pub fn Sheet.enter(edit self, contest: Contest) {
-  claim @contest == contest and @contacts == old @contacts
+  claim @contest == contest and @mode == old @mode and @contacts == old @contacts
 
-  var rescored = Sheet(contest)
+  var rescored = Sheet(contest, @mode)
   for at, contact in @contacts {
-    invariant rescored.contest == contest and rescored.contacts == @contacts[..at]
+    invariant rescored.contest == contest and rescored.mode == @mode
+    invariant rescored.contacts == @contacts[..at]
 
     _ = rescored.add(contact)
   }

@@ -39,36 +39,36 @@ proof fn last_line_extended(log: [u8], more: [u8]) {
   }
 }
 
-proof fn line_recorded(lines: [List<u8>], contacts: [Contact], line: [u8], contact: Contact) {
-  require record_all(lines, contacts), records(line, contact)
+proof fn line_recorded(lines: [List<u8>], records: [Record], line: [u8], record: Record) {
+  require state_all(lines, records), states(line, record)
 
-  claim record_all(lines + [line], contacts + [contact])
+  claim state_all(lines + [line], records + [record])
 }
 
-proof fn line_skipped(lines: [List<u8>], contacts: [Contact], line: [u8]) {
-  require not is_contact(line)
+proof fn line_skipped(lines: [List<u8>], records: [Record], line: [u8]) {
+  require not is_record(line)
 
-  claim record_all(lines + [line], contacts) == record_all(lines, contacts)
+  claim state_all(lines + [line], records) == state_all(lines, records)
 }
 
-proof fn next_line(lines: [List<u8>], at: Size, contacts: [Contact]) {
-  require at < lines.size and record_all(lines[..at], contacts)
+proof fn next_line(lines: [List<u8>], at: Size, records: [Record]) {
+  require at < lines.size and state_all(lines[..at], records)
 
-  claim if not is_contact(lines[at]) { record_all(lines[..at + 1], contacts) }
-  claim every contact: Contact {
-    if records(lines[at], contact) { record_all(lines[..at + 1], contacts + [contact]) }
+  claim if not is_record(lines[at]) { state_all(lines[..at + 1], records) }
+  claim every record: Record {
+    if states(lines[at], record) { state_all(lines[..at + 1], records + [record]) }
   }
 }
 
 proof fn blank_is_skipped(blank: [u8]) {
   require is_blank(blank)
 
-  claim blank.word_list().is_empty() and not is_contact(blank)
+  claim blank.word_list().is_empty() and not is_record(blank)
 }
 
 proof fn marked_is_skipped(line: [u8]) {
   spec marked = line + unfinished_mark.bytes
-  claim not is_contact(marked) and not is_damaged(marked)
+  claim not is_record(marked) and not is_damaged(marked)
 
   prove marked.trim_end_chars(lost_bytes) == marked
   prove marked == line + [' '] + unfinished_mark.bytes[1..]
@@ -76,11 +76,11 @@ proof fn marked_is_skipped(line: [u8]) {
   prove marked[..marked.size].ends_with(unfinished_mark) and is_blank(marked[marked.size..])
 }
 
-// On a log whose last line is blank, a contact's line can follow at once.
-proof fn added_after_blank(log: [u8], contacts: [Contact], line: [u8], contact: Contact) {
-  require holds(log, contacts, :line_break), records(line, contact), not line.has('\n')
+// On a log whose last line is blank, a record's line can follow at once.
+proof fn added_after_blank(log: [u8], records: [Record], line: [u8], record: Record) {
+  require holds(log, records, :line_break), states(line, record), not line.has('\n')
 
-  claim holds(log + line + ['\n'], contacts + [contact], :line_break)
+  claim holds(log + line + ['\n'], records + [record], :line_break)
 
   lines = log.parts('\n')
   earlier = lines[..lines.size - 1]
@@ -93,23 +93,23 @@ proof fn added_after_blank(log: [u8], contacts: [Contact], line: [u8], contact: 
   prove (last + line).trim_end_chars(lost_bytes) == last + text
   utf8_join(last, text)
 
-  line_skipped(earlier, contacts, last)
-  line_recorded(earlier, contacts, last + line, contact)
-  line_skipped(earlier + [last + line], contacts + [contact], [])
+  line_skipped(earlier, records, last)
+  line_recorded(earlier, records, last + line, record)
+  line_skipped(earlier + [last + line], records + [record], [])
 }
 
-proof fn whole_contact_ended(log: [u8], contacts: [Contact]) {
-  require holds(log, contacts, :whole_contact)
+proof fn whole_record_ended(log: [u8], records: [Record]) {
+  require holds(log, records, :whole_record)
 
-  claim holds(log + ['\n'], contacts, :line_break)
+  claim holds(log + ['\n'], records, :line_break)
 
-  line_skipped(log.parts('\n'), contacts, [])
+  line_skipped(log.parts('\n'), records, [])
 }
 
-proof fn unfinished_line_ended(log: [u8], contacts: [Contact]) {
-  require holds(log, contacts, :unfinished_line)
+proof fn unfinished_line_ended(log: [u8], records: [Record]) {
+  require holds(log, records, :unfinished_line)
 
-  claim holds(log + unfinished_mark.bytes + ['\n'], contacts, :line_break)
+  claim holds(log + unfinished_mark.bytes + ['\n'], records, :line_break)
 
   lines = log.parts('\n')
   earlier = lines[..lines.size - 1]
@@ -120,33 +120,33 @@ proof fn unfinished_line_ended(log: [u8], contacts: [Contact]) {
   prove (log + unfinished_mark.bytes + ['\n']).parts('\n') == earlier + [marked] + [[]]
 
   marked_is_skipped(last)
-  line_skipped(earlier, contacts, last)
-  line_skipped(earlier, contacts, marked)
-  line_skipped(earlier + [marked], contacts, [])
+  line_skipped(earlier, records, last)
+  line_skipped(earlier, records, marked)
+  line_skipped(earlier + [marked], records, [])
 }
 
-proof fn line_added(log: [u8], contacts: [Contact], ending: Ending, line: [u8], contact: Contact) {
-  require holds(log, contacts, ending), records(line, contact), not line.has('\n')
+proof fn line_added(log: [u8], records: [Record], ending: Ending, line: [u8], record: Record) {
+  require holds(log, records, ending), states(line, record), not line.has('\n')
 
   spec opening = opening_for(ending)
-  claim holds(log + (opening + line + ['\n']), contacts + [contact], :line_break)
+  claim holds(log + (opening + line + ['\n']), records + [record], :line_break)
 
-  if ending is :whole_contact { whole_contact_ended(log, contacts) }
-  if ending is :unfinished_line { unfinished_line_ended(log, contacts) }
-  added_after_blank(log + opening, contacts, line, contact)
+  if ending is :whole_record { whole_record_ended(log, records) }
+  if ending is :unfinished_line { unfinished_line_ended(log, records) }
+  added_after_blank(log + opening, records, line, record)
 }
 
-proof fn one_contact(line: [u8], a: Contact, b: Contact) {
-  require records(line, a) and records(line, b)
+proof fn one_record(line: [u8], a: Record, b: Record) {
+  require states(line, a) and states(line, b)
 
   claim a == b
 }
 
-proof fn one_reading(lines: [List<u8>], a: [Contact], b: [Contact]) {
-  require record_all(lines, a) and record_all(lines, b)
+proof fn one_reading(lines: [List<u8>], a: [Record], b: [Record]) {
+  require state_all(lines, a) and state_all(lines, b)
 
   claim a == b
 
-  contact_lines = lines.filter(line => is_contact(line))
-  prove every i in 0..a.size { a[i] == b[i] } by { one_contact(contact_lines[i], a[i], b[i]) }
+  record_lines = lines.filter(line => is_record(line))
+  prove every i in 0..a.size { a[i] == b[i] } by { one_record(record_lines[i], a[i], b[i]) }
 }
