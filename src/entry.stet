@@ -3,10 +3,27 @@
 import ./contact {
   BadField, Contact, Grid, parse_band, parse_call, parse_grid, spells, spells_band,
 }
+import ./contest { Contest, Mode, parse_contest, parse_mode }
 
-pub type Entry = blank | contact(Contact) | search(Text) | move(Grid) | score | help | quit
+pub type Entry =
+  | blank
+  | contact(Contact)
+  | search(Text)
+  | move(Grid)
+  | contest(Contest)
+  | mode(Mode)
+  | score
+  | help
+  | quit
 
-pub type Refusal = field(BadField) | not_a_contact | no_own_grid | bad_move | unknown_command
+pub type Refusal =
+  | field(BadField)
+  | not_a_contact
+  | no_own_grid
+  | bad_move
+  | bad_contest
+  | bad_mode
+  | unknown_command
 
 pub fn Refusal.message(self) -> Text {
   match self {
@@ -14,17 +31,22 @@ pub fn Refusal.message(self) -> Text {
     :not_a_contact => "type a call, a band and a grid, as in K1ABC 144 FN42"
     :no_own_grid => "set your own grid first, as in :grid FN31"
     :bad_move => ":grid takes two letters from A to R and two digits, as in :grid FN31"
-    :unknown_command => "the commands are :grid GRID, :score, :help and :quit"
+    :bad_contest => ":contest takes your call and JAN, JUN or SEP, as in :contest K2ROV/R JAN"
+    :bad_mode => ":mode takes CW, PH, FM or DG, as in :mode CW"
+    :unknown_command =>
+      "the commands are :grid GRID, :contest CALL NAME, :mode MODE, :score, :help and :quit"
   }
 }
 
 pub const help = """
-  CALL BAND GRID   log a contact, as in K1ABC/R 144 FN42
-  PART             list the earlier calls that match, as in ABC or K1?C
-  :grid GRID       set your own grid, which is the one that you send
-  :score           print the score
-  :help            print this
-  :quit            leave
+  CALL BAND GRID       log a contact, as in K1ABC/R 144 FN42
+  PART                 list the earlier calls that match, as in ABC or K1?C
+  :grid GRID           set your own grid, which is the one that you send
+  :contest CALL NAME   set your own call, and the contest: JAN, JUN or SEP
+  :mode MODE           set the mode of the next contacts: CW, PH, FM or DG
+  :score               print the score
+  :help                print this
+  :quit                leave
   Tab completes a call, and Up recalls earlier lines.
   Yellow and underlined: a dupe, unless the band or the grid is new. Red: a dupe.
   """
@@ -39,6 +61,17 @@ pub spec fn is_line_for(line: [u8], contact: Contact) -> Bool {
 
 spec fn is_move_to(line: [u8], grid: Grid) -> Bool {
   line.word_list() is [command, operand] and spells(command, ":GRID") and spells(operand, grid)
+}
+
+spec fn is_line_to_enter(line: [u8], contest: Contest) -> Bool {
+  line.word_list() is [command, call, month]
+    and spells(command, ":CONTEST")
+    and spells(call, contest.call)
+    and spells(month, contest.month.label)
+}
+
+spec fn is_line_to_choose(line: [u8], mode: Mode) -> Bool {
+  line.word_list() is [command, name] and spells(command, ":MODE") and spells(name, mode.label)
 }
 
 spec fn is_command(line: [u8], name: [u8]) -> Bool {
@@ -64,6 +97,22 @@ pub fn parse(line: Str, own_grid: Grid?) -> Entry {
 
   claim if fails and line.word_list() is [command, ..] and spells(command, ":GRID") {
     fails Refusal.bad_move
+  }
+
+  claim every contest: Contest {
+    (succeeds and result == :contest(contest)) == is_line_to_enter(line, contest)
+  }
+
+  claim every mode: Mode {
+    (succeeds and result == :mode(mode)) == is_line_to_choose(line, mode)
+  }
+
+  claim if fails and line.word_list() is [command, ..] and spells(command, ":CONTEST") {
+    fails Refusal.bad_contest
+  }
+
+  claim if fails and line.word_list() is [command, ..] and spells(command, ":MODE") {
+    fails Refusal.bad_mode
   }
 
   claim (succeeds and result is :search(_)) == is_partial_call(line)
@@ -103,13 +152,14 @@ fn could_be_in_call(word: Str) -> Bool {
 pub fn Refusal.may_be_move(self, line: Str) -> Bool {
   // The operator has left the old grid, even if the line names no new one.
   claim if self is :bad_move { result }
+  claim if self is :bad_contest | :bad_mode { not result }
 
   match self {
     :bad_move => true
     :unknown_command | :not_a_contact => {
       line.bytes.any(c => c.is_digit()) and not begins_with_call(line)
     }
-    :field(_) | :no_own_grid => false
+    :field(_) | :no_own_grid | :bad_contest | :bad_mode => false
   }
 }
 
@@ -125,6 +175,8 @@ fn parse_command(name: Str, operands: [Str]) -> Entry {
       [grid] = operands else fail Refusal.bad_move
       :move(parse_grid(grid) catch _ { fail Refusal.bad_move })
     }
+    ":contest" => :contest(parse_contest(operands) else fail Refusal.bad_contest)
+    ":mode" => :mode(parse_mode(operands) else fail Refusal.bad_mode)
     ":score" if operands.is_empty() => :score
     ":help" if operands.is_empty() => :help
     ":quit" if operands.is_empty() => :quit

@@ -6,6 +6,11 @@ expect parse(" k1abc/r\t2m  fn42 ", "FN31")
 expect parse("k1?c", none) == :search("k1?c")
 expect parse("  ", none) == :blank
 expect parse(":GRID fn32", none) == :move("FN32")
+
+expect parse(":Contest k2rov/r sep", none)
+  == :contest(Contest { call: "K2ROV/R", month: :september })
+
+expect parse(":MODE dg", none) == :mode(:digital)
 expect parse(":score", none) == :score
 expect parse(":help", none) == :help
 expect parse(":quit", none) == :quit

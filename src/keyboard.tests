@@ -277,3 +277,26 @@ test "a contact with commas stays to be corrected" with scenarios {
     press(logger, "{backspace.repeat(9)} 144 FN43\r", "#4 N3DEF 144 FN43 from FN31")
   })
 }
+
+test "a contest or a mode that's refused, or couldn't be saved, stays in the editor"
+    with scenarios {
+  (line, choices, last_key, answer) = each(
+    (
+      ":contest k2rov/r ja",
+      "JAN, JUN or SEP",
+      "n",
+      "as a rover.\n3 contacts in the log. Score 16 (",
+    ),
+    (":mode f", "CW, PH, FM or DG", "m", "Mode is FM."),
+  )
+  with_logger(logger => {
+    press(logger, "{line}\r", choices)
+    io.rename("log", "moved")
+    press(logger, "{last_key}\r", "missing")
+    expect read_file("log") is none
+
+    io.rename("moved", "log")
+    press(logger, "\r", answer)
+    expect io.read_text("log").lines().size == 4
+  })
+}

@@ -2,10 +2,9 @@
 // change the file, so each use takes a turn at it, and reads it again if it has changed.
 
 import io
-import ./contact { Contact }
 import ./log_file { LogFile }
 import ./log_format
-import ./record { Record }
+import ./record { Fact, Record }
 import ./sheet { Outcome, Sheet, repeats }
 
 pub type Logbook {
@@ -56,8 +55,9 @@ pub fn Logbook.refresh(edit self, wait: Duration = forever) {
   @bookmark = (take turn).into_bookmark()
 }
 
-pub fn Logbook.add(edit self, contact: Contact) -> Outcome {
-  // A contact isn't reported as logged until it's on the disk.
+// Only a contact has an outcome.
+pub fn Logbook.add(edit self, fact: Fact) -> Outcome? {
+  // Nothing is reported as logged or set until it's on the disk.
   claim if succeeds { io.Appender.add returned _ and io.Appender.sync returned _ }
   claim before io.Appender.sync(_) { io.Appender.add returned _ }
   claim io.Appender.add.calls.size <= 1
@@ -67,27 +67,32 @@ pub fn Logbook.add(edit self, contact: Contact) -> Outcome {
     io.Appender.sync failed _ and size == log.synced_size
   }
 
-  // The text is the file as it was found, and then what was written, which is just this contact.
+  // The text is the file as it was found, and then what was written, which is just this fact.
   claim if succeeds {
     any io.Appender.add(_, added) returned _ {
       @text.ends_with(added)
         and was_found(@file.path, old @text, @text[..@text.size - added.size])
         and @records.last() is some(last)
-        and last.fact == :contact(contact)
+        and last.fact == fact
         and any ending: log_format.Ending { log_format.is_addition(added, ending, last) }
     }
   }
 
-  // The contact is the log's last, and is judged against all the others.
+  // A contact is the log's last, and is judged against all the others.
   claim if succeeds {
-    @sheet.contacts.last() == contact
-      and (result is :duplicate) == repeats(@sheet.contacts[..@sheet.contacts.size - 1], contact)
+    match fact {
+      :contact(contact) => result is some(outcome)
+        and @sheet.contacts.last() == contact
+        and (outcome is :duplicate) == repeats(@sheet.contacts[..@sheet.contacts.size - 1], contact)
+      :contest(contest) => @sheet.contest == contest
+      :mode(mode) => @sheet.mode == mode
+    }
   }
 
   claim if fails { @bookmark is none }
 
   var turn = @take_turn()
-  record = Record(Clock.now(), :contact(contact))
+  record = Record(Clock.now(), fact)
   addition = log_format.addition(@ending, record)
   proof log_format.reads_back(@text, @records, @ending, addition, record)
   save(edit turn, addition) catch e {
@@ -98,7 +103,7 @@ pub fn Logbook.add(edit self, contact: Contact) -> Outcome {
   (@text, @ending) = (proof_only(@text + turn.added), :line_break)
   @records = proof_only(@records + [record])
   @bookmark = turn.into_bookmark()
-  @sheet.add(contact)
+  @sheet.apply(fact)
 }
 
 fn save(edit turn: io.Appender, addition: Str) {

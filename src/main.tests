@@ -352,7 +352,10 @@ test "a refused line says why, leaves the operator's grid alone, and counts afte
     ("K1ABC 145 FN42", "145 isn't a band: use one such as 50, 144, 432 or 1.2G"),
     ("K1ABC FN42", "type a call, a band and a grid, as in K1ABC 144 FN42"),
     ("K1ABC 144 FN42 x", "type a call, a band and a grid, as in K1ABC 144 FN42"),
-    (":scor", "the commands are :grid GRID, :score, :help and :quit"),
+    (
+      ":scor",
+      "the commands are :grid GRID, :contest CALL NAME, :mode MODE, :score, :help and :quit",
+    ),
   )
   with_tool(() => {
     ran = run_command("log", input: ":grid FN31\n{line}\nW2XYZ 50 FN20\n:quit")
@@ -701,3 +704,145 @@ test "the next entry sees a contest that was corrected by hand" with scenarios {
       == "#2 K1ABC 902 FN42 from FN31: new mult. Score 8 (4 points x 2 mults)\n"
   })
 }
+
+test "a rover's contest is scored by its rules, and again when a later run changes it"
+    with scenarios {
+  input = """
+    :contest k2rov/r jan
+    :grid FN31
+    K1ABC 144 FN42
+    :mode cw
+    K1ABC 2m FN42
+    K1ABC 432 FN42
+    K1ABC 1296 FN42
+    K1ABC 10G FN42
+    :grid FN32
+    K1ABC 20M FN42
+    K1ABC 20M FN42
+    K1ABC 144 FN42
+    W2XYZ 144 FN42
+    :grid FN31
+    W2XYZ 144 FN42
+    """
+  output = """
+    K2ROV/R is in ARRL-VHF-JAN as a rover.
+    0 contacts in the log. Score 0 (0 points x 0 mults)
+    You are in FN31.
+    #1 K1ABC 144 FN42 from FN31: new mult. Score 2 (1 point x 2 mults)
+    Mode is CW.
+    #2 K1ABC 144 FN42 from FN31: DUPE. Score 2 (1 point x 2 mults)
+    #3 K1ABC 432 FN42 from FN31: new mult. Score 9 (3 points x 3 mults)
+    #4 K1ABC 1.2G FN42 from FN31: new mult. Score 28 (7 points x 4 mults)
+    #5 K1ABC 10G FN42 from FN31: new mult. Score 75 (15 points x 5 mults)
+    You are in FN32.
+    #6 K1ABC 20M FN42 from FN32: no points. Score 75 (15 points x 5 mults)
+    #7 K1ABC 20M FN42 from FN32: DUPE. Score 75 (15 points x 5 mults)
+    #8 K1ABC 144 FN42 from FN32: new mult. Score 96 (16 points x 6 mults)
+    #9 W2XYZ 144 FN42 from FN32: ok. Score 102 (17 points x 6 mults)
+    You are in FN31.
+    #10 W2XYZ 144 FN42 from FN31: ok. Score 108 (18 points x 6 mults)
+
+    """
+  later_input = ":contest K2ROV/R SEP\n:contest K2ROV JUN\n:grid FN33\nW2XYZ 144 FN42\n"
+  later_output = """
+    K2ROV/R is in ARRL-VHF-JAN as a rover.
+    Mode is CW.
+    10 contacts in the log. Score 108 (18 points x 6 mults)
+    You are in FN31.
+    K2ROV/R is in ARRL-VHF-SEP as a rover.
+    10 contacts in the log. Score 78 (13 points x 6 mults)
+    K2ROV is in ARRL-VHF-JUN as a fixed station.
+    10 contacts in the log. Score 52 (13 points x 4 mults)
+    You are in FN33.
+    #11 W2XYZ 144 FN42 from FN33: ok. Score 56 (14 points x 4 mults)
+
+    """
+  with_tool(() => {
+    expect run_command("log", input: input) == CommandResult { stdout: greeting + output }
+    expect logged()[..3] == [":contest K2ROV/R JAN", "K1ABC 144 FN31 FN42", ":mode CW"]
+    expect run_command("log", input: later_input) == CommandResult { stdout: later_output }
+  })
+}
+
+const contest_choices = ":contest takes your call and JAN, JUN or SEP, as in :contest K2ROV/R JAN"
+const mode_choices = ":mode takes CW, PH, FM or DG, as in :mode CW"
+
+test "a contest governs the contacts from before it was set, and a refused one doesn't"
+    with scenarios {
+  input = ":contest K2ROV/R FEB\n:mode FT8\n:contest JAN\nN3DEF LIGHT FN31\n:contest K2ROV/R JAN\n"
+  output = """
+    2 contacts in the log. Score 4 (2 points x 2 mults)
+    You are in FN31.
+    #3 N3DEF LIGHT FN31 from FN31: new mult. Score 9 (3 points x 3 mults)
+    K2ROV/R is in ARRL-VHF-JAN as a rover.
+    3 contacts in the log. Score 30 (10 points x 3 mults)
+
+    """
+  errors = """
+    rover: line 1: {contest_choices}
+    rover: line 2: {mode_choices}
+    rover: line 3: {contest_choices}
+
+    """
+  with_tool(() => {
+    write_file(
+      "log",
+      "2027-01-16T19:00:00Z K1ABC 222 FN31 FN42\n2027-01-16T19:01:00Z W2XYZ 4M FN31 FN20\n",
+    )
+    expect run_command("log", input: input)
+      == CommandResult { exit_code: 1, stdout: output, stderr: errors }
+  })
+}
+
+test "a refused :contest or :mode lists the choices, logs nothing, and isn't taken for a move"
+    with scenarios {
+  (line, choices) = each(
+    (":contest", contest_choices),
+    (":contest FN32", contest_choices),
+    (":CONTEST JAN K2ROV", contest_choices),
+    (":contest ROVER JAN", contest_choices),
+    (":contest K2ROV JAN 2027", contest_choices),
+    (":mode", mode_choices),
+    (":Mode FN32", mode_choices),
+    (":mode CW FM", mode_choices),
+  )
+  with_tool(() => {
+    ran = run_command("log", input: ":grid FN31\n{line}\nW2XYZ 50 FN20")
+    expect (ran.exit_code, ran.stderr) == (1, "rover: line 2: {choices}\n")
+    expect logged() == ["W2XYZ 50 FN31 FN20"]
+  })
+}
+
+test "an unfinished :contest line doesn't count, and is marked when a mode is added"
+    with scenarios {
+  log = """
+    2027-01-16T19:00:00Z :contest K2ROV/R JAN
+    2027-01-16T19:02:11Z K1ABC 902 FN31 FN42
+    2027-01-16T19:03:00Z :contest K2ROV JU
+    """
+  output = """
+    K2ROV/R is in ARRL-VHF-JAN as a rover.
+    1 contact in the log. Score 8 (4 points x 2 mults)
+    You are in FN31.
+    Mode is DG.
+    #2 K1ABC 902 FN43 from FN31: new mult. Score 24 (8 points x 3 mults)
+
+    """
+  with_tool(() => {
+    write_file("log", log)
+    expect run_command("log", input: ":mode DG\nK1ABC 902 FN43\n")
+      == CommandResult { stdout: output, stderr: unfinished_report }
+    expect logged()[2..] == [":contest K2ROV JU #unfinished", ":mode DG", "K1ABC 902 FN31 FN43"]
+  })
+}
+
+test "a contest or a mode isn't set in a log that's missing or damaged" with scenarios {
+  left: Text? = each(none, "oops\n")
+  with_running_logger(first_line, logger => {
+    if left is some(damaged) { write_file("log", damaged) } else { io.remove("log") }
+    expect reply(logger, each(":contest K2ROV/R JAN", ":mode CW")) == ""
+    expect logger.exit_code() == 2 and read_file("log") == left
+  })
+}
+
+expect entry.help.contains(":contest CALL NAME") and entry.help.contains(":mode MODE")

@@ -74,14 +74,21 @@ pub fn Session.run(edit self, typed: Entry) -> Bool {
 
   claim @own_grid == if typed is :move(grid) { some(grid) } else { old @own_grid }
 
-  // The contact is logged once, and no other entry logs anything.
-  claim before Logbook.add(_, contact) { typed == :contact(contact) }
+  // A contact, a contest or a mode is logged once, and no other entry logs anything.
+  claim before Logbook.add(_, fact) {
+    match fact {
+      :contact(contact) => typed == :contact(contact)
+      :contest(contest) => typed == :contest(contest)
+      :mode(mode) => typed == :mode(mode)
+    }
+  }
+
   claim Logbook.add.calls.size <= 1
 
-  // An answer is only given once the contact is saved, or the log has been looked at again.
+  // An answer is only given once the entry is saved, or the log has been looked at again.
   claim before Console.print(_) {
     match typed {
-      :contact(_) => Logbook.add returned _
+      :contact(_) | :contest(_) | :mode(_) => Logbook.add returned _
       :score | :search(_) => Logbook.refresh returned _
       :blank | :move(_) | :help | :quit => true
     }
@@ -90,7 +97,7 @@ pub fn Session.run(edit self, typed: Entry) -> Bool {
   // The answer comes from the sheet as it then is, and a contact is judged against all the others.
   claim if succeeds and typed is :score { io.printed() == "{summary(@logbook.sheet)}\n" }
   claim if succeeds and typed is :contact(contact) {
-    any Logbook.add(_, _) returned outcome {
+    any Logbook.add(_, _) returned some(outcome) {
       io.printed() == "{receipt(contact, outcome, @logbook.sheet)}\n"
         and @logbook.sheet.contacts.last() == contact
         and (outcome is :duplicate)
@@ -98,10 +105,19 @@ pub fn Session.run(edit self, typed: Entry) -> Bool {
     }
   }
 
+  claim if succeeds and typed is :contest(contest) {
+    @logbook.sheet.contest == contest
+      and io.printed() == "{contest_sentence(contest)}\n{summary(@logbook.sheet)}\n"
+  }
+
+  claim if succeeds and typed is :mode(mode) {
+    @logbook.sheet.mode == mode and io.printed() == "{mode_sentence(mode)}\n"
+  }
+
   match typed {
     :blank => {}
     :contact(contact) => {
-      outcome = @logbook.add(contact)
+      outcome = @logbook.add(:contact(contact)) else panic("a contact has an outcome")
       Console.print(receipt(contact, outcome, @logbook.sheet))
     }
     :search(heard) => {
@@ -111,6 +127,15 @@ pub fn Session.run(edit self, typed: Entry) -> Bool {
     :move(grid) => {
       @own_grid = grid
       Console.print(location(grid))
+    }
+    :contest(contest) => {
+      _ = @logbook.add(:contest(contest))
+      Console.print(contest_sentence(contest))
+      Console.print(summary(@logbook.sheet))
+    }
+    :mode(mode) => {
+      _ = @logbook.add(:mode(mode))
+      Console.print(mode_sentence(mode))
     }
     :score => {
       @logbook.refresh()

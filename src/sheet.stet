@@ -2,7 +2,7 @@
 
 import ./contact { Band, Contact, Grid }
 import ./contest { Contest, Mode }
-import ./record { Record, contacts_of, contest_of, mode_of }
+import ./record { Fact, Record, contacts_of, contest_of, mode_of }
 
 // The spec's rule for a duplicate.
 pub spec fn repeats(earlier: [Contact], contact: Contact) -> Bool {
@@ -187,6 +187,17 @@ pub fn Sheet.enter(edit self, contest: Contest) {
   }
 
   self = rescored
+}
+
+// Takes in the log's next line. Only a contact has an outcome.
+pub fn Sheet.apply(edit self, fact: Fact) -> Outcome? {
+  match fact {
+    :contact(contact) => return @add(contact)
+    :contest(contest) => @enter(contest)
+    :mode(mode) => @mode = mode
+  }
+
+  none
 }
 
 // Nobody is turned away after a move: a station can be worked from a grid that's new for the
