@@ -23,7 +23,7 @@
 - With a contest, a contact earns its band's points, and a rover gets a multiplier for each grid from which it logged a contact on the contest's bands. A contact on another band is logged for no point or multiplier, and its verdict is `no points` unless it's a DUPE. The verdict is `new mult` whenever a contact raises the multipliers.
 - The last `:contest` line in the log governs all of it, whatever its time. A contact's mode is that of the nearest `:mode` line above it, else PH. Mode plays no part in duplicates or the score.
 - `:contest` and `:mode` need no grid. Each adds a line, even if it changes nothing, and is saved or fails as a contact does. Those lines aren't counted or numbered as contacts.
-- A run starts by printing the log's contest and then its last mode, if it has them. They aren't printed again if someone else changes them during the run.
+- A run starts by printing the log's contest and then its last mode, if it has them. It syncs such a log first, and exits with 2 if that fails. They aren't printed again if someone else changes them during the run.
 - Neither highlight shows until the whole call is typed.
 - A rover that returns to an earlier grid is a duplicate there.
 - A line of one word that doesn't begin with `:` is a partial call only if it has nothing but the letters A to Z in either case, digits, `/` and `?`. Any other is refused, as a line of two words is.

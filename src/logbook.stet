@@ -42,8 +42,18 @@ pub fn Logbook.open(path: Path) -> Logbook {
     result.file.path == path and was_found(path, [], result.text)
   }
 
+  claim if succeeds and (result.sheet.contest is not none or result.sheet.mode is not none) {
+    io.Appender.sync returned _
+  }
+
   var logbook = Logbook { file: LogFile.create_if_missing(path) }
-  logbook.refresh()
+  var turn = logbook.take_turn()
+
+  // The operator is about to be told that these are set, and a run that was killed or an editor may
+  // have left them unsynced.
+  if logbook.sheet.contest is not none or logbook.sheet.mode is not none { turn.sync() }
+
+  logbook.bookmark = turn.into_bookmark()
   logbook
 }
 

@@ -1,6 +1,7 @@
 import io
 import system { FakeDisk }
 import ./contact { Contact }
+import ./contest { Contest }
 import ./log_format
 
 const rover = Contact { call: "K1ABC/R", band: :mhz144, sent: "FN31", received: "FN42" }
@@ -106,4 +107,19 @@ test "however an editor saves the log as UTF-8, it keeps its contacts and takes 
   _ = logbook.add(:contact(fixed))
   expect Logbook.open("log").sheet.contacts == contacts + [fixed]
   expect io.read_text("log").starts_with(saved) and not io.read_text("log").contains("#unfinished")
+}
+
+test "a sync that fails as the log is opened is reported, and takes nothing from the log" {
+  log = "2027-01-16T19:00:00Z :mode CW\n2027-01-16T19:02:11Z K1ABC/R 144 FN31 FN42\n"
+  io.save("log", log)
+  Fs.failing_syncs = 1
+  expect Logbook.open("log") fails io.Error { .. }
+  expect io.read_text("log") == log
+}
+
+test "a contest whose sync failed isn't set" {
+  var logbook = Logbook.open("log")
+  Fs.failing_syncs = 1
+  expect logbook.add(:contest(Contest { call: "K2ROV", month: :june })) fails io.Error { .. }
+  expect logbook.sheet.contest is none and io.read_text("log") == ""
 }

@@ -846,3 +846,38 @@ test "a contest or a mode isn't set in a log that's missing or damaged" with sce
 }
 
 expect entry.help.contains(":contest CALL NAME") and entry.help.contains(":mode MODE")
+
+const settings = ":contest K2ROV/R JAN\n:mode CW"
+
+// Checks that the log still has each of `settings` that the output says is set.
+fn check_settings_kept(output: Str) {
+  power_loss()
+  resumed = run_command("log")
+  expect resumed.exit_code == 0
+  for told in [contest_reply, "Mode is CW.\n"] {
+    if output.contains(told) { expect resumed.stdout.contains(told) }
+  }
+}
+
+test "whatever fails, a contest or a mode that was reported survives a power cut" with scenarios {
+  with_tool(() => {
+    ran = simulate(() => run_command("log", input: settings))
+    check_settings_kept(ran.stdout)
+  })
+}
+
+test "a contest or a mode that a run starts with survives a power cut, even after a kill"
+    with scenarios {
+  operation = each(1..=80)
+  with_tool(() => {
+    (ran, killed) = sim.pause_at_file_operation(
+      operation,
+      1m,
+      () => run_command("log", input: settings),
+      caller => sim.kill(caller),
+    )
+    if operation == 80 { expect killed is none }  // So no operation was left out.
+
+    check_settings_kept(ran.stdout + run_command("log").stdout)
+  })
+}
