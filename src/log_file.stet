@@ -58,6 +58,14 @@ pub fn LogFile.take_turn(edit self, take since: io.Bookmark?, wait: Duration) ->
   }
 }
 
+// Reads the file without creating it or opening it to write. It waits for another run's turn, whose
+// line may yet be taken back, and then goes by the name, which may have a new file by then.
+pub fn read_between_turns(path: Path) -> List<u8> {
+  file = io.open(path)
+  file.lock(shared: true)
+  io.read(path)
+}
+
 pub fn LogFile.fail_if_missing(self) { _ = @open_existing() }
 
 // Nothing is written through the result, but a file has to be open to write to be locked.

@@ -134,10 +134,28 @@ fn Logbook.take_turn(edit self, wait: Duration = forever) -> io.Appender {
     log_format.Contents { records, sheet, ending } = log_format.read(found)
     (@text, @records) = (proof_only(found), proof_only(records))
     (@sheet, @ending) = (sheet, ending)
-    if @ending is :unfinished_line {
-      Log.line("the log's last line is unfinished, and doesn't count")
-    }
+    report_if_unfinished(ending)
   }
 
   turn
+}
+
+// Returns what the log holds, for a run that won't add to it.
+pub fn read_once(path: Path) -> log_format.Contents {
+  claim if succeeds {
+    result.sheet.sums_up(result.records) and any io.read(name, _) returned file {
+      name == path and log_format.holds(log_format.text_of(file), result.records, result.ending)
+    }
+  }
+
+  file = log_file.read_between_turns(path)
+  contents = log_format.read(log_format.text_of(file))
+  report_if_unfinished(contents.ending)
+  contents
+}
+
+fn report_if_unfinished(ending: log_format.Ending) {
+  if ending is :unfinished_line {
+    Log.line("the log's last line is unfinished, and doesn't count")
+  }
 }

@@ -2,6 +2,7 @@ import cli
 import io
 import system
 import terminal
+import ./cabrillo
 import ./entry
 import ./keyboard
 import ./log_file { LogFile }
@@ -32,7 +33,8 @@ claim never uses io.open_appender except [LogFile.create_if_missing, LogFile.tak
 
 // Logs contest contacts, warns of duplicates and keeps the score. Once it's running, type :help.
 data Options {
-  log: cli.File,  // the log to add to, which is created if it's missing at the start
+  log: cli.File,   // the log to add to, which is created if it's missing at the start
+  cabrillo: Bool,  // only read the log, and print it as a Cabrillo file to hand in
 }
 
 Options is cli.Cli { log as "LOG" }
@@ -74,7 +76,24 @@ fn run(log: Path) -> u8 {
   0
 }
 
+// Returns 1 if the log has no contest, and otherwise 0.
+fn print_cabrillo(log: Path) -> u8 {
+  claim never uses files except [files.read, io.File.lock]
+
+  contents = logbook.read_once(log)
+  file = cabrillo.file_for(contents.records, contents.sheet) else return io.report(
+    1,
+    "rover: the log has no contest: set one first, as in :contest K2ROV/R JAN",
+  )
+
+  io.write_stdout(file)
+  0
+}
+
 fn main() -> u8 {
   options = cli.read<Options>("rover") catch e { return cli.report(e) }
-  run(options.log.path()) catch e { io.report(2, "rover: {e}") }
+  log = options.log.path()
+  (if options.cabrillo { print_cabrillo(log) } else { run(log) }) catch e {
+    io.report(2, "rover: {e}")
+  }
 }
