@@ -1,8 +1,8 @@
 // These tests run the real main on a simulated machine.
 import io
-import server/scenarios {
-  CommandResult, main_host, read_file, run_command, start_command, wait, write_file,
-}
+import server/scenarios { CommandResult, read_file, run_command, start_command, wait, write_file }
+import ./contact { Band }
+import ./contest { Month }
 import ./main
 
 fn with_log(log: Str, scene: fn()) {
@@ -190,5 +190,81 @@ test "it waits for a logger's turn, and hands in what has the log's name after t
 
     _ = (take turn).into_bookmark()
     expect run.wait_for_exit(1s) == 0 and run.stdout() == one_contact_file
+  })
+}
+
+// Calls, grids and times have few values, so that contacts often collide or tie.
+type Choice = Int where 0 <= it <= 2
+type Second = Int where 58 <= it <= 61
+type Line = contact(Second, Choice, Band, Choice, Choice) | mode(Mode) | contest(Bool, Month)
+
+const outside_bands = "160M 80M 60M 40M 30M 20M 17M 15M 12M 10M 4M"
+
+// Scores the file from its text alone, as a sponsor would.
+fn sponsor_score(file: Str) -> Int {
+  is_january = file.contains("CONTEST: ARRL-VHF-JAN\n")
+  is_rover = file.contains("CATEGORY-STATION: ROVER\n")
+  var worked = Set<Text>(), multipliers = Set<Text>(), points = 0
+  for line in file.lines() {
+    ["QSO:", band, _, _, _, _, sent, call, received] = line.words().list() else continue
+    if worked.has("{band} {sent} {call} {received}") { continue }
+
+    worked.add("{band} {sent} {call} {received}")
+    multipliers.add("{band} {received}")
+    if is_rover { multipliers.add(sent) }
+    points += match band {
+      "50" | "144" => 1
+      "222" | "432" => 2
+      "902" | "1.2G" => if is_january { 4 } else { 3 }
+      else => if is_january { 8 } else { 4 }
+    }
+  }
+
+  points * multipliers.size
+}
+
+test "the file has each contact once, and claims the score of a sponsor and of :score" (
+  lines: List<Line>,
+) with scenarios {
+  var log = copy contest_line, own_call = "K2ROV/R", mode = "PH"
+  var qsos = List<(Second, Text, Text)>()
+  for line in lines {
+    match line {
+      :contact(second, call, band, sent, received) => {
+        log.add("2027-01-16T19:0{second / 60}:{(second % 60).zero_pad(2)}Z ")
+        log.add("K{call}A {band.label} FN3{sent} FN3{received}\n")
+        if outside_bands.words().has(band.label) { continue }
+
+        qsos.push(
+          (
+            second,
+            "{band.label} {mode} 2027-01-16 190{second / 60}",
+            "FN3{sent} K{call}A FN3{received}",
+          )
+        )
+      }
+      :mode(chosen) => {
+        mode = chosen.label
+        log.add("2027-01-16T19:00:59Z :mode {mode}\n")
+      }
+      :contest(is_rover, month) => {
+        own_call = if is_rover { "K2ROV/R" } else { "W1AW" }
+        log.add("2027-01-16T18:00:00Z :contest {own_call} {month.label}\n")
+      }
+    }
+  }
+
+  var expected = ""
+  for second in 58..=61 {
+    for qso in qsos {
+      if qso.0 == second { expected.add("QSO: {qso.1} {own_call} {qso.2}\n") }
+    }
+  }
+
+  with_log(log, () => {
+    file = run_command("--cabrillo log").stdout
+    score = sponsor_score(file)
+    expect file.ends_with("\nCLAIMED-SCORE: {score}\n{expected}END-OF-LOG:\n")
+    expect run_command("log", input: ":score").stdout.count("Score {score.with_commas()} (") == 2
   })
 }

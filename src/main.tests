@@ -368,7 +368,7 @@ test ":help prints the help" with scenarios {
   with_running_logger("", logger => expect reply(logger, ":help") == "{entry.help}\n")
 }
 
-// Each field has two values, so that contacts often collide.
+// Each field has few values, so that contacts often collide.
 table Station | call: Str {
   fixed       | "K1ABC"
   rover       | "K1ABC/R"
@@ -379,9 +379,18 @@ table Square | grid: Str {
   east       | "FN42"
 }
 
-table Radio | typed: Str | band: Str {
-  vhf       | "2m"       | "144"
-  uhf       | "432"      | "432"
+table Radio | typed: Str | band: Str | in_january: Int | in_summer: Int {
+  hf        | "20m"      | "20M"     | 0               | 0
+  vhf       | "2m"       | "144"     | 1               | 1
+  uhf       | "432"      | "432"     | 2               | 2
+  microwave | "1296"     | "1.2G"    | 4               | 3
+}
+
+table Entrant     | call: Str | month: Str | is_rover: Bool {
+  january_rover   | "K2ROV/R" | "JAN"      | true
+  january_fixed   | "K2ROV"   | "JAN"      | false
+  june_rover      | "K2ROV/R" | "JUN"      | true
+  september_fixed | "W1AW"    | "SEP"      | false
 }
 
 data Line { station: Station, radio: Radio, sent: Square, received: Square }
@@ -390,6 +399,9 @@ type Step =
   | work(Station, Radio, Square)
   | move(Square)
   | ask_score
+  | enter(Entrant)
+  | other_run_enters(Entrant)
+  | change_mode
   | other_run_logs(Line)
   | correct_first(Line, Editor)
   | delete_first(Editor)
@@ -406,21 +418,33 @@ fn Line.typed(self) -> Text {
   "{@station.call} {@radio.typed} {@received.grid}".lower_ascii()
 }
 
-fn text_of(log: [Line]) -> Text {
-  log.map(line => "2027-01-16T19:00:00Z {line.fields()}\n").join("")
+fn Entrant.command(self) -> Text { ":contest {@call} {@month}" }
+
+fn text_of(log: [Line], entrant: Entrant?) -> Text {
+  lines = log.map(line => line.fields())
+    + if entrant is some(entered) { [entered.command()] } else { [] }
+  lines.map(line => "2027-01-16T19:00:00Z {line}\n").join("")
 }
 
-fn recount(log: [Line]) -> Int {
-  Set.of(log).size * Set.of(log.map(line => (line.radio, line.received))).size
+fn Radio.points(self, entrant: Entrant?) -> Int {
+  entered = entrant else return 1
+  if entered.month == "JAN" { @in_january } else { @in_summer }
 }
 
-test "the logger agrees with a plain list, through moves, edits, other runs and power cuts" (
+fn recount(log: [Line], entrant: Entrant?) -> Int {
+  counted = Set.of(log.filter(line => line.radio.points(entrant) > 0)).keys()
+  received = Set.of(counted.map(line => (line.radio, line.received))).size
+  roved = if entrant?.is_rover == true { Set.of(counted.map(line => line.sent)).size } else { 0 }
+  counted.sum(line => line.radio.points(entrant)) * (received + roved)
+}
+
+test "the logger agrees with a plain list, through moves, contests, edits, other runs and power cuts" (
   first: Line,
   steps: Steps,
 ) with scenarios {
   with_tool(() => {
-    var log: List<Line> = [first], here = first.sent
-    write_file("log", text_of(log))
+    var log: List<Line> = [first], here = first.sent, entrant: Entrant? = none
+    write_file("log", text_of(log, entrant))
     io.sync("log")
     io.sync_parent("log")
     var logger = start_command("log")
@@ -433,13 +457,23 @@ test "the logger agrees with a plain list, through moves, edits, other runs and 
           printed = reply(logger, line.typed())
           expect printed.contains("DUPE") == log.has(line)
           log.push(line)
-          expect printed.starts_with("#{log.size} ") and printed.contains("Score {recount(log)} (")
+          expect printed.starts_with("#{log.size} ")
+            and printed.contains("Score {recount(log, entrant)} (")
         }
         :move(square) => {
           here = square
           expect reply(logger, ":grid {square.grid}") == "You are in {square.grid}.\n"
         }
-        :ask_score => expect reply(logger, ":score").contains("Score {recount(log)} (")
+        :ask_score => expect reply(logger, ":score").contains("Score {recount(log, entrant)} (")
+        :enter(entered) => {
+          entrant = entered
+          expect reply(logger, entered.command()).contains("Score {recount(log, entrant)} (")
+        }
+        :other_run_enters(entered) => {
+          entrant = entered
+          expect run_command("log", input: entered.command()).exit_code == 0
+        }
+        :change_mode => expect reply(logger, ":mode FM") == "Mode is FM.\n"
         :other_run_logs(line) => {
           input = ":grid {line.sent.grid}\n{line.typed()}"
           expect run_command("log", input: input).stdout.contains("DUPE") == log.has(line)
@@ -447,12 +481,12 @@ test "the logger agrees with a plain list, through moves, edits, other runs and 
         }
         :correct_first(line, editor) => {
           log[0] = line
-          editor.save(text_of(log))
+          editor.save(text_of(log, entrant))
           io.sync("log")
         }
         :delete_first(editor) => if log.size > 1 {
           log.remove(0)
-          editor.save(text_of(log))
+          editor.save(text_of(log, entrant))
           io.sync("log")
         }
         :tear_last_line => if io.read_text("log").ends_with("\n") {
@@ -463,7 +497,7 @@ test "the logger agrees with a plain list, through moves, edits, other runs and 
           here = log[log.size - 1].sent
           logger = start_command("log")
           wait(1s)
-          expect logger.stdout().contains("Score {recount(log)} (")
+          expect logger.stdout().contains("Score {recount(log, entrant)} (")
         }
       }
 
@@ -879,5 +913,19 @@ test "a contest or a mode that a run starts with survives a power cut, even afte
     if operation == 80 { expect killed is none }  // So no operation was left out.
 
     check_settings_kept(ran.stdout + run_command("log").stdout)
+  })
+}
+
+test "runs that set a contest, set a mode and log a contact at once lose none of them"
+    with scenarios {
+  inputs = [":contest K2ROV/R JAN", ":mode CW", ":grid FN31\nK1ABC 902 FN42"]
+  with_tool(() => {
+    simulate(except: [:error, :crash, :power_loss], () => {
+      runs = tasks.map_index(3, index => run_command("log", input: inputs[index]))
+      expect runs.all(ran => ran.exit_code == 0)
+    })
+
+    expect logged().sorted() == [":contest K2ROV/R JAN", ":mode CW", "K1ABC 902 FN31 FN42"]
+    expect run_command("log").stdout.contains("Score 8 (")
   })
 }
