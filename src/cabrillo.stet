@@ -21,9 +21,8 @@ spec fn logged_qsos(contest: Contest, records: [Record]) -> [Qso] {
   }
 }
 
-// Paper contacts are typed into the log afterwards, so its order isn't that of their times.
-fn qsos_by_time(contest: Contest, records: [Record]) -> List<Qso> {
-  claim result == logged_qsos(contest, records).sorted_by(qso => qso.logged_at.to_parts())
+fn qsos_of(contest: Contest, records: [Record]) -> List<Qso> {
+  claim result == logged_qsos(contest, records)
 
   var qsos = List<Qso>(), mode = Mode.phone
   for at, record in records {
@@ -39,6 +38,16 @@ fn qsos_by_time(contest: Contest, records: [Record]) -> List<Qso> {
     }
   }
 
+  qsos
+}
+
+// Paper contacts are typed into the log afterwards, so its order isn't that of their times.
+fn by_time(take qsos: List<Qso>) -> List<Qso> {
+  claim is_permutation(result, old qsos)
+  claim every i in 1..result.size {
+    result[i - 1].logged_at.to_parts() <= result[i].logged_at.to_parts()
+  }
+
   qsos.sorted_by(qso => qso.logged_at.to_parts())
 }
 
@@ -48,7 +57,7 @@ pub fn file_for(records: [Record], sheet: Sheet) -> Text? {
 
   contest = try sheet.contest
   var file = headers(contest, sheet.score())
-  for qso in qsos_by_time(contest, records) { file.add(qso_line(contest, qso)) }
+  for qso in by_time(qsos_of(contest, records)) { file.add(qso_line(contest, qso)) }
   file.add("END-OF-LOG:\n")
   file
 }

@@ -9,7 +9,7 @@ part proofs/log_format
 
 import time
 import ./contact { Contact, parse_band, parse_call, parse_grid, spells, spells_band }
-import ./contest { parse_contest, parse_mode }
+import ./contest { Contest, Mode, parse_contest, parse_mode }
 import ./proofs/words as word_lemmas
 import ./record { Fact, Record }
 import ./sheet { Sheet }
@@ -45,27 +45,34 @@ pub DamagedLine is Shown {
   }
 }
 
+// Whether the words after the line's first are this fact's.
+spec fn spells_fact(text: [u8], fact: Fact) -> Bool {
+  opaque
+
+  words = text.word_list()
+  match fact {
+    :contact(contact) => words is [_, call, band, sent, received]
+      and spells(call, contact.call)
+      and spells_band(band, contact.band)
+      and spells(sent, contact.sent)
+      and spells(received, contact.received)
+    :contest(contest) => words is [_, command, call, month]
+      and spells(command, ":CONTEST")
+      and spells(call, contest.call)
+      and spells(month, contest.month.label)
+    :mode(mode) =>
+      words is [_, command, name] and spells(command, ":MODE") and spells(name, mode.label)
+  }
+}
+
 // Whether the line is this record's time and then its fact.
 spec fn states(line: [u8], record: Record) -> Bool {
   text = line.trim_end_chars(lost_bytes)
-  words = text.word_list()
   is_utf8(text)
-    and words is [logged_at, ..]
+    and text.word_list() is [logged_at, ..]
     and time.parsed_timestamp(logged_at) is some((seconds, nanos, _))
     and record.logged_at.to_parts() == (seconds, nanos)
-    and match record.fact {
-      :contact(contact) => words is [_, call, band, sent, received]
-        and spells(call, contact.call)
-        and spells_band(band, contact.band)
-        and spells(sent, contact.sent)
-        and spells(received, contact.received)
-      :contest(contest) => words is [_, command, call, month]
-        and spells(command, ":CONTEST")
-        and spells(call, contest.call)
-        and spells(month, contest.month.label)
-      :mode(mode) =>
-        words is [_, command, name] and spells(command, ":MODE") and spells(name, mode.label)
-    }
+    and spells_fact(text, record.fact)
 }
 
 spec fn is_record(line: [u8]) -> Bool {
@@ -183,7 +190,9 @@ fn parse_line(line: [u8]) -> Record? {
   text = try line.trim_end_chars(lost_bytes).utf8()
   words = text.words().list()
   logged_at = time.Timestamp.parse(try words.first()) catch _ { return none }
-  Record { logged_at, fact: try parse_fact(words[1..]) }
+  fact = parse_fact(words[1..])
+  prove every other: Fact { (fact == other) == spells_fact(text, other) } by { cases other }
+  Record { logged_at, fact: try fact }
 }
 
 fn parse_fact(words: [Str]) -> Fact? {
@@ -263,7 +272,13 @@ fn format_line(record: Record) -> Text {
       proof fields_read_back(logged_at, contact)
       "{logged_at} {contact.call} {contact.band.label} {contact.sent} {contact.received}"
     }
-    :contest(contest) => "{logged_at} :contest {contest.call} {contest.month.label}"
-    :mode(mode) => "{logged_at} :mode {mode.label}"
+    :contest(contest) => {
+      proof contest_reads_back(logged_at, contest)
+      "{logged_at} :contest {contest.call} {contest.month.label}"
+    }
+    :mode(mode) => {
+      proof mode_reads_back(logged_at, mode)
+      "{logged_at} :mode {mode.label}"
+    }
   }
 }

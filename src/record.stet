@@ -12,7 +12,8 @@ pub data Record { logged_at: time.Timestamp, fact: Fact }
 pub fn Record.new(now: Moment, fact: Fact) -> Record {
   claim result.fact == fact and result.logged_at.to_parts().1 == 0
 
-  Record { logged_at: time.Timestamp.of(Moment.from_seconds(now.seconds())), fact }
+  (seconds, _) = time.Timestamp.of(now).to_parts()
+  Record { logged_at: time.Timestamp.of(Moment.from_seconds(seconds)), fact }
 }
 
 pub spec fn contacts_of(records: [Record]) -> [Contact] {

@@ -16,11 +16,41 @@ proof fn fields_read_back(logged_at: [u8], contact: Contact) {
   ]
   claim not line.has('\n')
   claim spells_band(contact.band.label, contact.band)
+  claim spells_fact(line, :contact(contact))
 
   word_lemmas.word_added(logged_at, contact.call)
   word_lemmas.word_added(with_call, contact.band.label)
   word_lemmas.word_added(with_band, contact.sent)      // A grid is one word too.
   word_lemmas.word_added(with_sent, contact.received)  // So is the last field.
+}
+
+proof fn contest_reads_back(logged_at: [u8], contest: Contest) {
+  require word_lemmas.is_word(logged_at)
+
+  spec with_command = logged_at + [' '] + ":contest".bytes
+  spec with_call = with_command + [' '] + contest.call.bytes
+  spec line = with_call + [' '] + contest.month.label.bytes
+  claim line.word_list()
+    == [logged_at, ":contest".bytes, contest.call.bytes, contest.month.label.bytes]
+  claim not line.has('\n') and line.trim_end_chars(lost_bytes) == line
+  claim spells_fact(line, :contest(contest))
+
+  word_lemmas.word_added(logged_at, ":contest")
+  word_lemmas.word_added(with_command, contest.call)
+  word_lemmas.word_added(with_call, contest.month.label)
+}
+
+proof fn mode_reads_back(logged_at: [u8], mode: Mode) {
+  require word_lemmas.is_word(logged_at)
+
+  spec with_command = logged_at + [' '] + ":mode".bytes
+  spec line = with_command + [' '] + mode.label.bytes
+  claim line.word_list() == [logged_at, ":mode".bytes, mode.label.bytes]
+  claim not line.has('\n') and line.trim_end_chars(lost_bytes) == line
+  claim spells_fact(line, :mode(mode))
+
+  word_lemmas.word_added(logged_at, ":mode")
+  word_lemmas.word_added(with_command, mode.label)
 }
 
 // More text only changes the last line, and adds lines after it.
@@ -136,10 +166,18 @@ proof fn line_added(log: [u8], records: [Record], ending: Ending, line: [u8], re
   added_after_blank(log + opening, records, line, record)
 }
 
+proof fn one_fact(text: [u8], a: Fact, b: Fact) {
+  require spells_fact(text, a) and spells_fact(text, b)
+
+  claim a == b by { cases a }
+}
+
 proof fn one_record(line: [u8], a: Record, b: Record) {
   require states(line, a) and states(line, b)
 
   claim a == b
+
+  one_fact(line.trim_end_chars(lost_bytes), a.fact, b.fact)
 }
 
 proof fn one_reading(lines: [List<u8>], a: [Record], b: [Record]) {
