@@ -3,14 +3,21 @@
 import time
 import ./contact { Contact }
 import ./contest { Contest, Mode }
-import ./record { Record, contacts_of, mode_of }
-import ./sheet { Sheet, worth }
+import ./record { Record, contacts_of, contest_of, mode_of }
+import ./sheet { Sheet, multipliers_of, points_of, same_score, worth }
+
+const last_line = "END-OF-LOG:\n"
 
 // What a QSO line says, apart from the operator's own call.
 data Qso { logged_at: time.Timestamp, mode: Mode, contact: Contact }
 
+spec fn contacts_in(qsos: [Qso]) -> [Contact] { qsos.map(qso => qso.contact) }
+
 // Each contact on the contest's bands, in the log's order, with the mode that was set above it.
 spec fn logged_qsos(contest: Contest, records: [Record]) -> [Qso] {
+  claim contacts_in(result)
+    == contacts_of(records).filter(contact => worth(contest, contact.band) > 0)
+
   last = records.last() else return []
   above = records[..records.size - 1]
   if last.fact is :contact(contact) and worth(contest, contact.band) > 0 {
@@ -41,24 +48,53 @@ fn qsos_of(contest: Contest, records: [Record]) -> List<Qso> {
   qsos
 }
 
-// Paper contacts are typed into the log afterwards, so its order isn't that of their times.
-fn by_time(take qsos: List<Qso>) -> List<Qso> {
-  claim is_permutation(result, old qsos)
-  claim every i in 1..result.size {
-    result[i - 1].logged_at.to_parts() <= result[i].logged_at.to_parts()
-  }
+spec fn is_earlier(a: Qso, b: Qso) -> Bool { a.logged_at.to_parts() < b.logged_at.to_parts() }
 
-  qsos.sorted_by(qso => qso.logged_at.to_parts())
+// Paper contacts are typed into the log afterwards, so its order isn't that of their times.
+fn qsos_by_time(contest: Contest, records: [Record]) -> List<Qso> {
+  claim every i in 1..result.size { not is_earlier(result[i], result[i - 1]) }
+  claim keeps_ties(result, logged_qsos(contest, records), (a, b) => is_earlier(a, b))
+
+  // No contact is lost or handed in twice, and they score as the whole log does.
+  spec logged = contacts_of(records)
+  claim is_permutation(
+    contacts_in(result),
+    logged.filter(contact => worth(contest, contact.band) > 0),
+  )
+  claim points_of(contest, contacts_in(result)) == points_of(contest, logged)
+  claim multipliers_of(contest, contacts_in(result)) == multipliers_of(contest, logged)
+
+  qsos = qsos_of(contest, records).sorted_by(qso => qso.logged_at.to_parts())
+  proof permutation_map(qsos, logged_qsos(contest, records), qso => qso.contact)
+  proof same_score(contest, contacts_in(qsos), logged)
+  qsos
 }
 
 // Returns none if the log has no contest.
 pub fn file_for(records: [Record], sheet: Sheet) -> Text? {
   proved require sheet.sums_up(records)
 
+  claim (result is none) == (contest_of(records) is none)
+  claim if result is some(file) and contest_of(records) is some(contest) {
+    qsos = qsos_by_time(contest, records)
+    file == layout(contest, sheet.score(), qsos)
+      and sheet.score()
+        == points_of(contest, contacts_in(qsos)) * multipliers_of(contest, contacts_in(qsos))
+  }
+
   contest = try sheet.contest
-  var file = headers(contest, sheet.score())
-  for qso in by_time(qsos_of(contest, records)) { file.add(qso_line(contest, qso)) }
-  file.add("END-OF-LOG:\n")
+  layout(contest, sheet.score(), qsos_by_time(contest, records))
+}
+
+fn layout(contest: Contest, score: Int, qsos: [Qso]) -> Text {
+  claim result.bytes
+    == headers(contest, score).bytes
+      + qsos.flat_map(qso => qso_line(contest, qso).bytes)
+      + last_line.bytes
+
+  var file = headers(contest, score)
+  for qso in qsos { file.add(qso_line(contest, qso)) }
+  file.add(last_line)
   file
 }
 

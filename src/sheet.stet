@@ -1,5 +1,7 @@
 // The dupe sheet: the contest, the mode, every contact so far, which are duplicates, and the score.
 
+part proofs/sheet
+
 import ./contact { Band, Contact, Grid }
 import ./contest { Contest, Mode }
 import ./record { Fact, Record, contacts_of, contest_of, mode_of }
@@ -209,4 +211,27 @@ pub proof fn workable_after_a_move(sheet: Sheet, contact: Contact) {
     }
 
   claim not sheet.is_duplicate(contact)
+}
+
+pub spec fn have_same_contacts(contest: Contest?, a: [Contact], b: [Contact]) -> Bool {
+  every contact: Contact {
+    if worth(contest, contact.band) > 0 { a.has(contact) == b.has(contact) }
+  }
+}
+
+// The score doesn't depend on the contacts' order, on duplicates or on bands outside the contest.
+pub proof fn same_score(contest: Contest?, a: [Contact], b: [Contact]) {
+  require have_same_contacts(contest, a, b)
+  decreases a.size + b.size
+
+  claim points_of(contest, a) == points_of(contest, b)
+  claim multipliers_of(contest, a) == multipliers_of(contest, b)
+
+  if a.is_empty() and b.is_empty() { return }
+
+  contact = (a + b)[0]
+  same_score(contest, without(a, contact), without(b, contact))
+  same_gain(contest, without(a, contact), without(b, contact), contact)
+  if a.has(contact) { moved_to_end(contest, a, contact) }
+  if b.has(contact) { moved_to_end(contest, b, contact) }
 }
