@@ -1,6 +1,6 @@
 # Rover Dupe Sheet Entry
 
-A radio contest logger for the terminal. It completes calls from earlier contacts, highlights a duplicate as you type it, and prints the running score. A station is workable again once either of you enters a new grid square.
+A radio contest logger for the terminal. It completes calls from earlier contacts, highlights a duplicate as you type it, and prints the running score. A station is workable again once either of you enters a new grid square. It scores the ARRL VHF contests, and prints a Cabrillo file to hand in.
 
 ## Running it
     stet build
@@ -26,6 +26,8 @@ The log is created if it's missing at the start, and carried on if it isn't.
 | `CALL BAND GRID` | log a contact, with the grid that you received |
 | a part of a call, such as `ABC` or `K1?C` | list the earlier calls that match, and where they've been worked from your grid |
 | `:grid GRID` | set your own grid, which is the one that you send |
+| `:contest CALL NAME` | set your own call, and the contest: JAN, JUN or SEP |
+| `:mode MODE` | set the mode of the next contacts: CW, PH, FM or DG |
 | `:score`, `:help` | print the score, or the help |
 | `:quit` or Ctrl-D | leave |
 | Tab | complete a call from its beginning, or from any part of it |
@@ -35,35 +37,89 @@ The line turns **yellow and underlined** once you've typed a call that you've wo
 
 The bands are 160M, 80M, 60M, 40M, 30M, 20M, 17M, 15M, 12M, 10M, 50, 4M, 144, 222, 432, 902, 1.2G, 2.3G, 3.4G, 5.7G, 10G, 24G, 47G, 75G, 122G, 134G, 241G and LIGHT. Other usual names work too, such as 2M, 70CM and 1296.
 
-Each contact that isn't a duplicate is a point, and each grid received on a band is a multiplier. The score is points times multipliers.
+With no contest, each contact that isn't a duplicate is a point, and each grid received on a band is a multiplier. The score is points times multipliers.
 
-The log is text, with a line of `TIME CALL BAND SENT RECEIVED` for each contact. To correct a mistake, edit it, even while the logger is running. Save before you log the next contact, or the editor will write over it. Entries can also come from a pipe:
+The log is text, with a line of `TIME CALL BAND SENT RECEIVED` for each contact, and a line such as `TIME :contest K2ROV/R JAN` or `TIME :mode CW` for each of those commands. To correct a mistake, edit it, even while the logger is running. Save before you log the next contact, or the editor will write over it. Entries can also come from a pipe:
 
     printf ':grid FN31\nW2XYZ 432 FN20\n' | tmp/main contest.log
 
-If the log is moved or deleted during a run, a contact, a partial call or `:score` fails and says that it's missing. Put it back, or make a new file with its name, and press Enter again. Two instants aren't covered:
+If the log is moved or deleted during a run, a contact, a partial call, `:contest`, `:mode` or `:score` fails and says that it's missing. Put it back, or make a new file with its name, and press Enter again. Two instants aren't covered:
 - If it goes just as the logger is opening it, which takes microseconds at each key or entry, an empty file can be left in its place. That's likeliest while a pipe keeps the logger busy. That run still calls the log missing and adds nothing, but another run would take the file for an emptied log. Move the real one back over it.
 - If it goes just as a contact is being written, the contact fails, but may be in the moved file. Entering it again then logs a DUPE.
+
+## A contest, from start to hand-in
+Give your call and the contest. A call that ends in `/R` is a rover's.
+
+    tmp/main january.log
+    0 contacts in the log. Score 0 (0 points x 0 mults)
+    Set your own grid first, as in :grid FN31.
+    > :contest k2rov/r jan
+    K2ROV/R is in ARRL-VHF-JAN as a rover.
+    0 contacts in the log. Score 0 (0 points x 0 mults)
+    > :grid FN31
+    You are in FN31.
+    FN31> k1abc 144 fn42
+    #1 K1ABC 144 FN42 from FN31: new mult. Score 2 (1 point x 2 mults)
+    FN31> :mode cw
+    Mode is CW.
+    FN31> :grid FN32
+    You are in FN32.
+    FN32> k1abc 1296 fn42
+    #2 K1ABC 1.2G FN42 from FN32: new mult. Score 20 (5 points x 4 mults)
+    FN32> :quit
+
+The last `:contest` governs the whole log, so you can also set or correct it afterwards. A contact that isn't a duplicate earns:
+
+| Band | JAN | JUN, SEP |
+|-|-|-|
+| 50, 144 | 1 | 1 |
+| 222, 432 | 2 | 2 |
+| 902, 1.2G | 4 | 3 |
+| 2.3G and above, LIGHT | 8 | 4 |
+
+Each grid received on one of those bands is a multiplier, and a rover gets one more for each grid from which it logged a contact on them. A contact on 160M to 10M, or on 4M, is logged with `no points`, and isn't handed in.
+
+Type any paper contacts into the log, with their own times. A contact's mode is that of the nearest `:mode` line above it, else PH, so put one in front of them if theirs differs. Then make the file:
+
+    tmp/main --cabrillo january.log > k2rov.cbr
+
+    START-OF-LOG: 3.0
+    CONTEST: ARRL-VHF-JAN
+    CALLSIGN: K2ROV/R
+    CATEGORY-STATION: ROVER
+    CLAIMED-SCORE: 20
+    QSO: 144 PH 2027-01-16 1902 K2ROV/R FN31 K1ABC FN42
+    QSO: 1.2G CW 2027-01-16 2015 K2ROV/R FN32 K1ABC FN42
+    END-OF-LOG:
+
+**You add the other headers, such as your power and address,** above the QSO lines, before you send it. The QSO lines are in order of time, and include duplicates. The exit code is 1 if the log has no contest, and 2 if it's missing or damaged, or if the output can't be written.
 
 ## What's proved
 **What you type**
 - A line is taken as a contact exactly when it's a call, a band and a grid, and you have a grid of your own. The contact is the one that the line spells, sent from your grid. A line is a move exactly when it's `:grid` and a grid, and any other line whose first word is `:grid` is refused as one that may have been a move.
-- A line is a partial call exactly when it's one word of nothing but the letters A to Z in either case, digits, `/` and `?`. A line that's none of those three is refused, unless it's blank, `:score`, `:help` or `:quit`.
+- A line is a partial call exactly when it's one word of nothing but the letters A to Z in either case, digits, `/` and `?`.
+- A line sets a contest exactly when it's `:contest`, a call and a contest's name, and a mode exactly when it's `:mode` and a mode's name. Any other line that begins with one of those commands is refused, and isn't taken for a move.
+- A line that's none of the above is refused, unless it's blank, `:score`, `:help` or `:quit`.
 - The loop that reads a pipe only gives exit code 0 if each line that it read was accepted and carried out.
 - A grid is accepted exactly when it's two letters from A to R, in either case, followed by two digits. A call is accepted exactly when it has only letters, digits and `/`, with a letter and a digit. No name means two bands.
 - Your grid starts as the one that the log's last contact was sent from. A move sets it, and no other accepted entry changes it.
 
 **Duplicates and the score**
 - A contact is reported as a DUPE exactly when an earlier one in the log has the same call, band, sent grid and received grid. So a station is workable when either of you is in a new grid.
-- The score that's printed for a contact or for `:score` equals a recount of the whole log. A duplicate leaves it alone, and any other contact raises it.
+- The score that's printed for a contact, `:contest` or `:score` equals a recount of the whole log, by the rules above for its last contest, or for none. A duplicate or a contact outside the contest leaves it alone, and any other contact raises it.
 - A typed line gets a warning exactly when typing on could make it a duplicate of the call that it already has. The warning is the red one exactly when the line is a duplicate as it stands, so never on a line that Enter refuses.
 
 **The log**
-- The dupe sheet holds just the contacts on the log's lines, in order, as a fresh reading would. A log is refused exactly when it has a damaged line, by the number of the first. A last line with no line break never counts as damaged, whatever is in it.
-- An added contact reads back after all the earlier ones, however the log ended.
-- Nothing is printed for a contact until it has been written and synced, or for `:score` or a partial call until the file has been checked for changes.
-- The step that creates a missing log runs only once. Every later turn at the file begins by finding that it's there, and looks again after any wait for its lock.
-- The program only reads the log, locks it, adds to it, and takes back an addition whose sync failed. Only an entered contact adds to it, and only once each time that it's carried out. That the keyboard and the pipe carry out each line once is only tested.
+- The dupe sheet holds just the contacts on the log's lines, in order, and its last contest and mode, as a fresh reading would. A log is refused exactly when it has a damaged line, by the number of the first. A last line with no line break never counts as damaged, whatever is in it.
+- An added contact, contest or mode reads back after all the earlier lines, however the log ended.
+- Nothing is printed for a contact, `:contest` or `:mode` until it has been written and synced, or for `:score` or a partial call until the file has been checked for changes. A log that has a contest or a mode is synced as a run opens it.
+- The step that creates a missing log runs only once. Every later turn that the logger takes at the file begins by finding that it's there, and looks again after any wait for its lock.
+- The program only reads the log, locks it, adds to it, syncs it, and takes back an addition whose sync failed. Only an entered contact, `:contest` or `:mode` adds to it, and only once each time that it's carried out. That the keyboard and the pipe carry out each line once is only tested.
+
+**Cabrillo**
+- The file has one QSO line for each of the log's contacts on the contest's bands, and no other. They're in order of time, with ties in the log's order, and each has the mode of the nearest `:mode` line above it, else PH.
+- The claimed score is the one that `:score` shows for that log, and is what those QSOs come to when they're scored afresh in the file's order. How the headers and each line are spelled, including the date and the minute, is only tested.
+- `--cabrillo` only reads and locks the log. It prints nothing but that file, and only once it has read a log that has a contest and no damaged line.
 
 **Where the proofs stop**
 - "The log" is the file as it was last read, less any byte-order mark, and what this run has added since. The proofs trust Stet's library to say whether the file has changed, and to take back a write that failed. It misses an edit that keeps the file's size and comes within one tick of the disk's clock after a write.
@@ -73,11 +129,13 @@ If the log is moved or deleted during a run, a contact, a partial call or `:scor
 ## What's only tested
 - That edits, including one that keeps the log's size, and a second logger's contacts are noticed, even in the middle of a line.
 - That the contacts reported as logged survive kills, power cuts and a failing disk, in simulation. They're tried in pairs, and all three together. With all three, the only contacts excused are those logged after a line whose sync failed and that was never taken back (rule 6 in NOTES.md). A power cut that keeps only the end of a line leaves a damaged line, which you have to delete.
+- That a contest or a mode that was reported, or that a run started with, survives a power cut, and that runs that add them at once lose none.
+- `--cabrillo`'s exit codes, that it waits for a logger's write, and its text, against a plain model and a sponsor's count. The built program's file for 200,000 contacts is checked against sort and awk.
 - What happens when the log goes missing, which is tried before an entry, during a wait for another program, and at each of an entry's file operations.
 - That an unfinished last line is reported, and that the logged time is right.
-- Which names the bands have, completion, the list of matches, the history, and the rest of what's printed.
+- Which names the bands, contests and modes have, the verdicts other than DUPE, completion, the list of matches, the history, and the rest of what's printed.
 - Getting a line from the keyboard or a pipe, and drawing its warning in color. From a pipe, which exit code a failure gives, that the program ends with the loop's code, and that contacts are refused after a refused or mistyped `:grid`.
-- The whole program against a plain list, through moves, edits, other runs and power cuts, and the built program's score for 200,000 contacts against a separate count.
+- The whole program against a plain list, through moves, contests, edits, other runs and power cuts, and the built program's score for 200,000 contacts against a separate count.
 
 ## What's checked as it runs
 - At a terminal, that the line editor only submits a line that was accepted. If it didn't, the logger would stop without logging it.
