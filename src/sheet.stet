@@ -112,9 +112,8 @@ pub fn Sheet.of(records: [Record]) -> Sheet {
   }
 
   var sheet = Sheet(contest, mode)
-  for at, record in records {
+  for record in records {
     invariant sheet.contest == contest and sheet.mode == mode
-    invariant sheet.contacts == contacts_of(records[..at])
 
     if record.fact is :contact(contact) { _ = sheet.add(contact) }
   }
@@ -181,12 +180,7 @@ pub fn Sheet.enter(edit self, contest: Contest) {
   claim @contest == contest and @mode == old @mode and @contacts == old @contacts
 
   var rescored = Sheet(contest, @mode)
-  for at, contact in @contacts {
-    invariant rescored.contest == contest and rescored.mode == @mode
-    invariant rescored.contacts == @contacts[..at]
-
-    _ = rescored.add(contact)
-  }
+  for contact in @contacts { _ = rescored.add(contact) }
 
   self = rescored
 }

@@ -35,7 +35,6 @@ proof fn contest_reads_back(logged_at: [u8], contest: Contest) {
   claim not line.has('\n') and line.trim_end_chars(lost_bytes) == line
   claim spells_fact(line, :contest(contest))
 
-  word_lemmas.word_added(logged_at, ":contest")
   word_lemmas.word_added(with_command, contest.call)
   word_lemmas.word_added(with_call, contest.month.label)
 }
@@ -49,7 +48,6 @@ proof fn mode_reads_back(logged_at: [u8], mode: Mode) {
   claim not line.has('\n') and line.trim_end_chars(lost_bytes) == line
   claim spells_fact(line, :mode(mode))
 
-  word_lemmas.word_added(logged_at, ":mode")
   word_lemmas.word_added(with_command, mode.label)
 }
 

@@ -26,7 +26,6 @@ proof fn moved_to_end(contest: Contest?, log: [Contact], contact: Contact) {
     rest = without(earlier, contact)
     if last != contact {
       same_gain(contest, earlier, rest + [contact], last)
-      prove log == earlier + [last]
       swapped(contest, rest, contact, last)
     }
   }
