@@ -86,6 +86,13 @@ pub fn parse_band(word: Str) -> Band {
     else fail BadField.band(word)
 }
 
+pub fn is_band_name(word: Str) -> Bool {
+  claim result == any band: Band { spells_band(word, band) }
+
+  _ = parse_band(word) catch _ { return false }
+  true
+}
+
 pub fn parse_grid(word: Str) -> Grid {
   claim succeeds
     == (word.size == 4

@@ -1,7 +1,8 @@
 // What a line that the operator has typed asks for.
 
 import ./contact {
-  BadField, Contact, Grid, parse_band, parse_call, parse_grid, spells, spells_band,
+  BadField, Band, Contact, Grid, is_band_name, parse_band, parse_call, parse_grid, spells,
+  spells_band,
 }
 import ./contest { Contest, Mode, parse_contest, parse_mode }
 
@@ -20,6 +21,8 @@ pub type Refusal =
   | field(BadField)
   | not_a_contact
   | no_own_grid
+  | no_band
+  | no_own_grid_or_band
   | bad_move
   | bad_contest
   | bad_mode
@@ -30,6 +33,8 @@ pub fn Refusal.message(self) -> Text {
     :field(bad) => bad.message()
     :not_a_contact => "type a call, a band and a grid, as in K1ABC 144 FN42"
     :no_own_grid => "set your own grid first, as in :grid FN31"
+    :no_band => "there's no current band, so type the band too, as in K1ABC 144 FN42"
+    :no_own_grid_or_band => "set your own grid first, as in :grid FN31, and then type the band too"
     :bad_move => ":grid takes two letters from A to R and two digits, as in :grid FN31"
     :bad_contest => ":contest takes your call and JAN, JUN or SEP, as in :contest K2ROV/R JAN"
     :bad_mode => ":mode takes CW, PH, FM or DG, as in :mode CW"
@@ -40,6 +45,7 @@ pub fn Refusal.message(self) -> Text {
 
 pub const help = """
   CALL BAND GRID       log a contact, as in K1ABC/R 144 FN42
+  CALL GRID            log one on the band of this run's last contact, as in W2XYZ FN20
   PART                 list the earlier calls that match, as in ABC or K1?C
   :grid GRID           set your own grid, which is the one that you send
   :contest CALL NAME   set your own call, and the contest: JAN, JUN or SEP
@@ -52,11 +58,25 @@ pub const help = """
   """
 
 // Whether the line is this contact's call, band and received grid, and nothing else.
-pub spec fn is_line_for(line: [u8], contact: Contact) -> Bool {
+pub spec fn is_full_line_for(line: [u8], contact: Contact) -> Bool {
   line.word_list() is [call, band, grid]
     and spells(call, contact.call)
     and spells_band(band, contact.band)
     and spells(grid, contact.received)
+}
+
+// Whether the line is this contact's call and received grid, and nothing else. If it begins with a
+// band's name, it's the call that was left out.
+pub spec fn is_short_line_for(line: [u8], contact: Contact) -> Bool {
+  line.word_list() is [call, grid]
+    and spells(call, contact.call)
+    and not is_band_name(contact.call)
+    and spells(grid, contact.received)
+}
+
+pub spec fn is_line_for(line: [u8], current_band: Band?, contact: Contact) -> Bool {
+  is_full_line_for(line, contact)
+    or (is_short_line_for(line, contact) and current_band == contact.band)
 }
 
 spec fn is_move_to(line: [u8], grid: Grid) -> Bool {
@@ -84,11 +104,11 @@ spec fn is_partial_call(line: [u8]) -> Bool {
   }
 }
 
-pub fn parse(line: Str, own_grid: Grid?) -> Entry {
+pub fn parse(line: Str, own_grid: Grid?, current_band: Band?) -> Entry {
   // The contact is the one that was typed, sent from the operator's grid, and none is turned away.
   claim every contact: Contact {
     (succeeds and result == :contact(contact))
-      == (is_line_for(line, contact) and own_grid == contact.sent)
+      == (is_line_for(line, current_band, contact) and own_grid == contact.sent)
   }
 
   claim every grid: Grid {
@@ -127,6 +147,9 @@ pub fn parse(line: Str, own_grid: Grid?) -> Entry {
   first = words.first() else return :blank
   if first.starts_with(":") { return parse_command(first, words[1..]) }
   if words.size == 1 and could_be_in_call(first) { return :search(first) }
+  if words is [call, grid] {
+    return :contact(parse_short(call, grid, own_grid, current_band))
+  }
 
   [call, band, grid] = words else fail Refusal.not_a_contact
   sent = own_grid else fail Refusal.no_own_grid
@@ -140,6 +163,18 @@ pub fn parse(line: Str, own_grid: Grid?) -> Entry {
   }
 
   :contact(contact)
+}
+
+fn parse_short(first: Str, second: Str, own_grid: Grid?, current_band: Band?) -> Contact {
+  // Other words may be a mistyped move, such as `grid FN32`, so they aren't refused as bad fields.
+  (call, received) = (parse_call(first), parse_grid(second)) catch _ { fail Refusal.not_a_contact }
+  if is_band_name(call) { fail Refusal.not_a_contact }
+
+  match (own_grid, current_band) {
+    (some(sent), some(band)) => Contact { call, band, sent, received }
+    (some(_), none) => fail Refusal.no_band
+    (none, _) => fail Refusal.no_own_grid_or_band
+  }
 }
 
 // Operators write ? for what they missed.
@@ -159,7 +194,7 @@ pub fn Refusal.may_be_move(self, line: Str) -> Bool {
     :unknown_command | :not_a_contact => {
       line.bytes.any(c => c.is_digit()) and not begins_with_call(line)
     }
-    :field(_) | :no_own_grid | :bad_contest | :bad_mode => false
+    :field(_) | :no_own_grid | :no_band | :no_own_grid_or_band | :bad_contest | :bad_mode => false
   }
 }
 

@@ -22,7 +22,10 @@ pub fn run(edit session: Session) {
       :eof => return
     }
 
-    typed = entry.parse(line, session.own_grid) catch _ { panic("Enter only submits a valid line") }
+    typed = entry.parse(line, session.own_grid, none) catch _ {
+      panic("Enter only submits a valid line")
+    }
+
     wants_more = session.run(typed) catch e {
       // The contest goes on, so keep the line for another try.
       Log.line("rover: that failed, and Enter tries it again: {e}")
@@ -58,7 +61,7 @@ fn complete(before_cursor: Str) -> Completions {
 }
 
 fn validate(line: Str, own_grid: Grid?) -> Validation {
-  _ = entry.parse(line, own_grid) catch refusal { return :invalid(refusal.message()) }
+  _ = entry.parse(line, own_grid, none) catch refusal { return :invalid(refusal.message()) }
   :valid
 }
 

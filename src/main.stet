@@ -44,7 +44,7 @@ fn run_plain_lines(edit session: Session) -> u8 {
   // Success means that each line that was read was accepted, and was carried out.
   claim if succeeds and result == 0 {
     after io.Reader.read_line(_, _) returned some(bytes) {
-      any entry.parse(line, _) returned typed {
+      any entry.parse(line, _, _) returned typed {
         line == bytes.utf8_lossy() and Session.run(typed: typed) returned _
       }
     }
@@ -54,9 +54,10 @@ fn run_plain_lines(edit session: Session) -> u8 {
   while input.read_line() is some(bytes) {
     number += 1
     line = bytes.utf8_lossy()
-    typed = entry.parse(line, session.own_grid) catch refusal {
+    typed = entry.parse(line, session.own_grid, session.current_band) catch refusal {
       // The contacts that follow weren't made from the old grid, so they mustn't be logged from it.
       if refusal.may_be_move(line) { session.forget_grid() }
+      session.forget_band()  // The line may have named a new one.
 
       exit_code = io.report(1, "rover: line {number}: {system.unquoted_line(refusal.message())}")
       continue

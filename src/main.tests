@@ -345,13 +345,18 @@ test "a partial call is looked up from the grid that the operator has just moved
   })
 }
 
+const asks_for_contact = "type a call, a band and a grid, as in K1ABC 144 FN42"
+const asks_for_band = "there's no current band, so type the band too, as in K1ABC 144 FN42"
+
 test "a refused line says why, leaves the operator's grid alone, and counts after :quit"
     with scenarios {
   (line, reason) = each(
     ("KABC 144 FN42", "KABC isn't a call: use letters, digits and /, as in K1ABC/R"),
     ("K1ABC 145 FN42", "145 isn't a band: use one such as 50, 144, 432 or 1.2G"),
-    ("K1ABC FN42", "type a call, a band and a grid, as in K1ABC 144 FN42"),
-    ("K1ABC 144 FN42 x", "type a call, a band and a grid, as in K1ABC 144 FN42"),
+    ("K1ABC FN42", asks_for_band),
+    ("K1ABC 144", asks_for_contact),
+    ("2M FN42", asks_for_contact),
+    ("K1ABC 144 FN42 x", asks_for_contact),
     (
       ":scor",
       "the commands are :grid GRID, :contest CALL NAME, :mode MODE, :score, :help and :quit",
@@ -929,3 +934,202 @@ test "runs that set a contest, set a mode and log a contact at once lose none of
     expect run_command("log").stdout.contains("Score 8 (")
   })
 }
+
+test "a call and a grid are logged on the last contact's band, but not on an earlier run's"
+    with scenarios {
+  input = ":grid FN31\nK1ABC 6m FN42\nw2xyz fn20\nN3AA  FN20\nK1ABC 432 FN42\nW2XYZ FN20\n"
+  output = """
+    You are in FN31.
+    #1 K1ABC 50 FN42 from FN31: new mult. Score 1 (1 point x 1 mult)
+    #2 W2XYZ 50 FN20 from FN31: new mult. Score 4 (2 points x 2 mults)
+    #3 N3AA 50 FN20 from FN31: ok. Score 6 (3 points x 2 mults)
+    #4 K1ABC 432 FN42 from FN31: new mult. Score 12 (4 points x 3 mults)
+    #5 W2XYZ 432 FN20 from FN31: new mult. Score 20 (5 points x 4 mults)
+
+    """
+  later_output = """
+    5 contacts in the log. Score 20 (5 points x 4 mults)
+    You are in FN31.
+    #6 VE3QQ 144 FN03 from FN31: new mult. Score 30 (6 points x 5 mults)
+    #7 W1AW 144 FN31 from FN31: new mult. Score 42 (7 points x 6 mults)
+
+    """
+  with_tool(() => {
+    expect run_command("log", input: input) == CommandResult { stdout: greeting + output }
+    expect logged()[1] == "W2XYZ 50 FN31 FN20"
+    expect run_command("log", input: "VE3QQ FN03\nVE3QQ 144 FN03\nW1AW FN31\n") == CommandResult {
+      exit_code: 1,
+      stdout: later_output,
+      stderr: "rover: line 1: {asks_for_band}\n",
+    }
+  })
+}
+
+test "commands and blank lines leave the current band alone" with scenarios {
+  input = """
+    :grid FN31
+    K1ABC 1296 FN42
+    :contest K2ROV/R JAN
+    :mode CW
+
+    W2XYZ FN20
+    :grid FN32
+    :score
+    N3AA FN20
+    """
+  output = """
+    You are in FN31.
+    #1 K1ABC 1.2G FN42 from FN31: new mult. Score 1 (1 point x 1 mult)
+    K2ROV/R is in ARRL-VHF-JAN as a rover.
+    1 contact in the log. Score 8 (4 points x 2 mults)
+    Mode is CW.
+    #2 W2XYZ 1.2G FN20 from FN31: new mult. Score 24 (8 points x 3 mults)
+    You are in FN32.
+    2 contacts in the log. Score 24 (8 points x 3 mults)
+    #3 N3AA 1.2G FN20 from FN32: new mult. Score 48 (12 points x 4 mults)
+
+    """
+  with_tool(() => {
+    expect run_command("log", input: input) == CommandResult { stdout: greeting + output }
+  })
+}
+
+test "a contact for no points sets the current band" with scenarios {
+  input = """
+    :contest W1AW JUN
+    :grid FN31
+    K1ABC 144 FN42
+    K1ABC 20M FN42
+    W2XYZ FN20
+    W2XYZ 222 FN20
+    N3AA FM29
+    """
+  output = """
+    W1AW is in ARRL-VHF-JUN as a fixed station.
+    0 contacts in the log. Score 0 (0 points x 0 mults)
+    You are in FN31.
+    #1 K1ABC 144 FN42 from FN31: new mult. Score 1 (1 point x 1 mult)
+    #2 K1ABC 20M FN42 from FN31: no points. Score 1 (1 point x 1 mult)
+    #3 W2XYZ 20M FN20 from FN31: no points. Score 1 (1 point x 1 mult)
+    #4 W2XYZ 222 FN20 from FN31: new mult. Score 6 (3 points x 2 mults)
+    #5 N3AA 222 FM29 from FN31: new mult. Score 15 (5 points x 3 mults)
+
+    """
+  with_tool(() => {
+    expect run_command("log", input: input) == CommandResult { stdout: greeting + output }
+  })
+}
+
+test "from a pipe, a refused contact clears the band until one is logged in full" with scenarios {
+  input = ":grid FN31\nK1ABC 144 FN42\nK1ABC 432 FN4\nW2XYZ FN20\nN3AA 432 FM29\nW2XYZ FN20\n"
+  output = """
+    You are in FN31.
+    #1 K1ABC 144 FN42 from FN31: new mult. Score 1 (1 point x 1 mult)
+    #2 N3AA 432 FM29 from FN31: new mult. Score 4 (2 points x 2 mults)
+    #3 W2XYZ 432 FN20 from FN31: new mult. Score 9 (3 points x 3 mults)
+
+    """
+  errors = """
+    rover: line 3: FN4 isn't a grid: use two letters from A to R and two digits, as in FN31
+    rover: line 4: {asks_for_band}
+
+    """
+  with_tool(() => {
+    expect run_command("log", input: input)
+      == CommandResult { exit_code: 1, stdout: greeting + output, stderr: errors }
+  })
+}
+
+test "two words that aren't a call and a grid are refused, even with a current band"
+    with scenarios {
+  input = """
+    :grid FN31
+    K1ABC 144 FN42
+    2M FN20
+    K1ABC 222 FN42
+    W2XYZ 50
+    K1ABC 432 FN42
+    W2XYZ FS20
+    K1ABC 902 FN42
+    W2XYZ FN20
+    """
+  output = """
+    You are in FN31.
+    #1 K1ABC 144 FN42 from FN31: new mult. Score 1 (1 point x 1 mult)
+    #2 K1ABC 222 FN42 from FN31: new mult. Score 4 (2 points x 2 mults)
+    #3 K1ABC 432 FN42 from FN31: new mult. Score 9 (3 points x 3 mults)
+    #4 K1ABC 902 FN42 from FN31: new mult. Score 16 (4 points x 4 mults)
+    #5 W2XYZ 902 FN20 from FN31: new mult. Score 25 (5 points x 5 mults)
+
+    """
+  errors = """
+    rover: line 3: {asks_for_contact}
+    rover: line 5: {asks_for_contact}
+    rover: line 7: {asks_for_contact}
+
+    """
+  with_tool(() => {
+    expect run_command("log", input: input)
+      == CommandResult { exit_code: 1, stdout: greeting + output, stderr: errors }
+  })
+}
+
+test "after a mistyped :grid, a call and a grid need both a good one and a band" with scenarios {
+  input = """
+    :grid FN31
+    K1ABC 144 FN42
+    :gird FN32
+    W2XYZ FN20
+    :grid FN32
+    W2XYZ FN20
+    W2XYZ 144 FN20
+    N3AA FN20
+    """
+  output = """
+    You are in FN31.
+    #1 K1ABC 144 FN42 from FN31: new mult. Score 1 (1 point x 1 mult)
+    You are in FN32.
+    #2 W2XYZ 144 FN20 from FN32: new mult. Score 4 (2 points x 2 mults)
+    #3 N3AA 144 FN20 from FN32: ok. Score 6 (3 points x 2 mults)
+
+    """
+  errors = """
+    rover: line 3: the commands are :grid GRID, :contest CALL NAME, :mode MODE, :score, :help and :quit
+    rover: line 4: set your own grid first, as in :grid FN31, and then type the band too
+    rover: line 6: {asks_for_band}
+
+    """
+  with_tool(() => {
+    expect run_command("log", input: input)
+      == CommandResult { exit_code: 1, stdout: greeting + output, stderr: errors }
+  })
+}
+
+test "a line in the log always needs its band" with scenarios {
+  with_tool(() => {
+    write_file("log", first_line + "2027-01-16T19:01:00Z W2XYZ FN31 FN20\n")
+    expect run_command("log", input: ":score\n")
+      == CommandResult { exit_code: 2, stderr: "rover: line 2 of the log isn't {line_forms}\n" }
+  })
+}
+
+test "from a pipe, each kind of refused line clears the current band" with scenarios {
+  line = each("ABC*", "2M FN20", "grid FN32", "K1ABC 433 FN42", ":grid", ":contest", ":mode", ":x")
+  with_tool(() => {
+    ran = run_command("log", input: ":grid FN31\nK1ABC 144 FN42\n{line}\n:grid FN31\nW2XYZ FN20")
+    expect ran.exit_code == 1 and ran.stderr.ends_with("line 5: {asks_for_band}\n")
+    expect logged() == ["K1ABC 144 FN31 FN42"]
+  })
+}
+
+test "a duplicate sets the current band, and a lookup doesn't, even of a band's name"
+    with scenarios {
+  input = ":grid FN31\nK1ABC 50 FN42\nK1ABC 144 FN42\nK1ABC 6M FN42\n432\nK1A\n:help\nK1ABC FN42"
+  with_tool(() => {
+    ran = run_command("log", input: input)
+    expect ran.exit_code == 0
+    expect ran.stdout.ends_with("#4 K1ABC 50 FN42 from FN31: DUPE. Score 4 (2 points x 2 mults)\n")
+  })
+}
+
+expect entry.help.contains("CALL GRID")

@@ -2,19 +2,24 @@
 
 import io
 import ./calls
-import ./contact { Contact, Grid }
+import ./contact { Band, Contact, Grid }
 import ./contest { Contest, Mode }
 import ./entry { Entry }
 import ./logbook { Logbook }
 import ./sheet { Outcome, Sheet, repeats }
 import ./warning { Warning }
 
-pub type Session { pub readonly logbook: Logbook, pub readonly own_grid: Grid? }
+pub type Session {
+  pub readonly logbook: Logbook,
+  pub readonly own_grid: Grid?,
+  // This never comes from the log, since the operator may have retuned, and others may add to it.
+  pub readonly current_band: Band? = none,
+}
 
 // Opens the log, and carries on from the grid that its last contact was sent from.
 pub fn Session.start(path: Path) -> Session {
   claim if succeeds {
-    result.own_grid == result.logbook.sheet.contacts.last()?.sent
+    result.own_grid == result.logbook.sheet.contacts.last()?.sent and result.current_band is none
   }
 
   claim before summary(sheet) {
@@ -42,6 +47,13 @@ pub fn Session.forget_grid(edit self) {
   claim @own_grid is none
 
   @own_grid = none
+}
+
+// Contacts then need their band, until one has been logged.
+pub fn Session.forget_band(edit self) {
+  claim @current_band is none
+
+  @current_band = none
 }
 
 // What the line editor asks as a line is typed. It's a port so that the editor's closures can share
@@ -73,6 +85,8 @@ pub fn Session.run(edit self, typed: Entry) -> Bool {
   proved require if typed is :contact(contact) { @own_grid == contact.sent }
 
   claim @own_grid == if typed is :move(grid) { some(grid) } else { old @own_grid }
+  claim @current_band
+    == if succeeds and typed is :contact(contact) { some(contact.band) } else { old @current_band }
 
   // A contact, a contest or a mode is logged once, and no other entry logs anything.
   claim before Logbook.add(_, fact) {
@@ -118,6 +132,7 @@ pub fn Session.run(edit self, typed: Entry) -> Bool {
     :blank => {}
     :contact(contact) => {
       outcome = @logbook.add(:contact(contact)) else panic("a contact has an outcome")
+      @current_band = contact.band
       Console.print(receipt(contact, outcome, @logbook.sheet))
     }
     :search(heard) => {

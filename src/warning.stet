@@ -3,7 +3,7 @@
 part proofs/warning
 
 import ./contact { Band, Call, Contact, Grid, parse_call, spells }
-import ./entry { is_line_for }
+import ./entry { is_full_line_for }
 import ./proofs/words as word_lemmas
 import ./sheet { Sheet }
 
@@ -53,7 +53,7 @@ spec fn can_finish(line: [u8], contact: Contact) -> Bool {
   opaque
   line.word_list() is [call, ..]
     and spells(call, contact.call)
-    and any rest: List<u8> { is_line_for(line + rest, contact) }
+    and any rest: List<u8> { is_full_line_for(line + rest, contact) }
 }
 
 pub fn for_line(line: Str, own_grid: Grid?, sheet: Sheet) -> Warning {
@@ -63,11 +63,12 @@ pub fn for_line(line: Str, own_grid: Grid?, sheet: Sheet) -> Warning {
     == any earlier in sheet.contacts { own_grid == earlier.sent and can_finish(line, earlier) }
 
   // Only a whole line is certain.
-  claim (result is :certain)
-    == any earlier in sheet.contacts { own_grid == earlier.sent and is_line_for(line, earlier) }
+  claim (result is :certain) == any earlier in sheet.contacts {
+    own_grid == earlier.sent and is_full_line_for(line, earlier)
+  }
 
   // The warning is just what Enter would say.
-  claim if entry.parse(line, own_grid) returns :contact(contact) {
+  claim if entry.parse(line, own_grid, none) returns :contact(contact) {
     result == if sheet.is_duplicate(contact) { :certain } else { :clear }
   } else {
     result is not :certain

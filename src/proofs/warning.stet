@@ -28,9 +28,9 @@ proof fn starts_can_be_finished(line: [u8], contact: Contact) {
 
   if can_finish(line, contact) {
     prove every rest: List<u8> {
-      if is_line_for(line + rest, contact) { is_start_of(line, contact) }
+      if is_full_line_for(line + rest, contact) { is_start_of(line, contact) }
     } by {
-      if is_line_for(line + rest, contact) { prefix_is_start(line, rest, contact) }
+      if is_full_line_for(line + rest, contact) { prefix_is_start(line, rest, contact) }
     }
   }
 
@@ -44,7 +44,7 @@ proof fn starts_can_be_finished(line: [u8], contact: Contact) {
 }
 
 proof fn prefix_is_start(line: [u8], rest: [u8], contact: Contact) {
-  require is_line_for(line + rest, contact)
+  require is_full_line_for(line + rest, contact)
   require line.word_list() is [call, ..] and spells(call, contact.call)
 
   claim is_start_of(line, contact)
@@ -70,17 +70,17 @@ proof fn finish(line: [u8], name: [u8], contact: Contact) {
   prove word_lemmas.is_word(name) and spells(name, name)
   if words.size == 1 {
     rest = [' '] + name + [' '] + grid
-    prove is_line_for(line + rest, contact)
+    prove is_full_line_for(line + rest, contact)
   } else if words.size == 2 {
     missing = name[words[1].size..]
     word_lemmas.word_extended(line, missing)
     word_lemmas.word_added(line + missing, grid)
     prove spells(words[1] + missing, name)
     rest = missing + [' '] + grid
-    prove is_line_for(line + rest, contact)
+    prove is_full_line_for(line + rest, contact)
   } else {
     rest = grid[words[2].size..]
     word_lemmas.word_extended(line, rest)
-    prove is_line_for(line + rest, contact)
+    prove is_full_line_for(line + rest, contact)
   }
 }
