@@ -5,7 +5,7 @@ import terminal
 import extra/prompt
 import extra/term_ui { Completions, Validation }
 import extra/tui
-import ./contact { Contact, Grid }
+import ./contact { Band, Contact, Grid }
 import ./entry
 import ./session { Hints, Session }
 
@@ -22,7 +22,7 @@ pub fn run(edit session: Session) {
       :eof => return
     }
 
-    typed = entry.parse(line, session.own_grid, none) catch _ {
+    typed = entry.parse(line, session.own_grid, session.current_band) catch _ {
       panic("Enter only submits a valid line")
     }
 
@@ -38,13 +38,14 @@ pub fn run(edit session: Session) {
 }
 
 fn read_line(edit input: prompt.Input, edit session: Session) -> prompt.LineResult {
-  own_grid = session.own_grid
-  input.label = [tui.Run { text: "{own_grid else ""}> ", style: tui.Style { bold: true } }]
+  (own_grid, current_band) = (session.own_grid, session.current_band)
+  on_band = if current_band is some(band) { " {band.label}" } else { "" }
+  input.label = [tui.Run { text: "{own_grid else ""}{on_band}> ", style: tui.Style { bold: true } }]
   with Hints = edit session {
     terminal.prompt(io => with screen_io.ScreenIo = io {
       input.read(
         complete: before => complete(before),
-        validate: (before, after) => validate("{before}{after}", own_grid),
+        validate: (before, after) => validate("{before}{after}", own_grid, current_band),
         highlight: (before, after) => highlight("{before}{after}"),
       )
     })
@@ -60,8 +61,8 @@ fn complete(before_cursor: Str) -> Completions {
   Completions { start: before_cursor.size - word.size, candidates }
 }
 
-fn validate(line: Str, own_grid: Grid?) -> Validation {
-  _ = entry.parse(line, own_grid, none) catch refusal { return :invalid(refusal.message()) }
+fn validate(line: Str, own_grid: Grid?, current_band: Band?) -> Validation {
+  _ = entry.parse(line, own_grid, current_band) catch refusal { return :invalid(refusal.message()) }
   :valid
 }
 

@@ -163,6 +163,10 @@ test "a terminal with no line editing still logs whole lines" with scenarios {
   scenarios.run(main.main, autostart: false, files: [("log", earlier_contacts)], () => {
     logger = start_command("TERM=dumb log", has_terminal: true)
     press(logger, "K1ABC 144 FN42\r", "DUPE")
+    press(logger, "W1AW FN31\r", "#5 W1AW 144 FN31")
+
+    // With no prompt to show the band, a refused line clears it, as from a pipe.
+    press(logger, "N3DEF 432 FN4\rN3DEF FN43\r", "type the band too")
   })
 }
 
@@ -298,5 +302,56 @@ test "a contest or a mode that's refused, or couldn't be saved, stays in the edi
     io.rename("moved", "log")
     press(logger, "\r", answer)
     expect io.read_text("log").lines().size == 4
+  })
+}
+
+test "the prompt shows the current band, and a call and a grid are logged on it" with scenarios {
+  with_logger(logger => {
+    press(logger, "N3DEF FN43\r", "type the band too")
+    expect read_file("log") == earlier_contacts
+    press(logger, "{control_u}N3DEF 1296 FN43\r", "mults)\nFN31 1.2G>")
+    press(logger, ":grid FN32\r", "FN32 1.2G>")
+    press(logger, "yz\t fn20\r", "#5 W2XYZ/R 1.2G FN20 from FN32: new mult")
+  })
+}
+
+test "at a terminal, a line that's refused or dropped leaves the current band alone"
+    with scenarios {
+  (line, reason) =
+    each(("N3DEF 432 FN4", "isn't a grid"), ("2M FN20", "type a call"), (":gird FN32", "commands"))
+  with_logger(logger => {
+    press(logger, "N3DEF 2m FN43\r", "FN31 144>")
+    press(logger, "{line}\r", reason)
+    press(logger, "{each(control_u, control_c)}W1AW FN31\r", "#5 W1AW 144 FN31 from FN31")
+  })
+}
+
+test "a contact that couldn't be saved doesn't change the current band" with scenarios {
+  with_logger(logger => {
+    press(logger, "N3DEF 2m FN43\r", "FN31 144>")
+    io.rename("log", "moved")
+    press(logger, "N3DEF 432 FN43\r", "FN31 144> N3DEF 432 FN43\n")
+    press(logger, "", "missing")
+    io.rename("moved", "log")
+    press(logger, "{control_u}W1AW FN31\r", "#5 W1AW 144 FN31 from FN31")
+  })
+}
+
+test "a duplicate with no band is highlighted by the current band" with scenarios {
+  with_logger(logger => {
+    press(logger, "N3DEF 2m FN43\r", "FN31 144>")
+    press_for_style(logger, "k1xbc fn42", "k1xbc fn42", tui.Style {})
+    press_for_style(logger, "{control_u}k1abc fn4", "k1abc fn4", possible_dupe)
+    press_for_style(logger, "2", "k1abc fn42", certain_dupe)
+    press(logger, "\r", "#5 K1ABC 144 FN42 from FN31: DUPE")
+  })
+}
+
+test "a recalled line with no band is logged on the band that's current then" with scenarios {
+  with_logger(logger => {
+    press(logger, "N3DEF 2m FN43\r", "FN31 144>")
+    press(logger, "W1AW FN31\r", "#5 W1AW 144 FN31")
+    press(logger, "N3DEF 432 FN43\r", "FN31 432>")
+    press(logger, "{up}{up}\r", "#7 W1AW 432 FN31")
   })
 }

@@ -71,12 +71,12 @@ pub Session is Hints {
   // This is asked at every key, so it keeps the completions current too. Keys mustn't be held up,
   // so a log that's busy or can't be read is left for the next one, and Enter reports what's wrong.
   fn warning(edit self, line: Str) -> Hints.warning {
-    claim before warning.for_line(_, _, _) { Logbook.refresh called }
-    claim result == :ok(warning.for_line(line, @own_grid, @logbook.sheet))
-    claim @own_grid == old @own_grid
+    claim before warning.for_line(_, _, _, _) { Logbook.refresh called }
+    claim result == :ok(warning.for_line(line, @own_grid, @current_band, @logbook.sheet))
+    claim @own_grid == old @own_grid and @current_band == old @current_band
 
     @logbook.refresh(wait: 0s) catch _ {}
-    :ok(warning.for_line(line, @own_grid, @logbook.sheet))
+    :ok(warning.for_line(line, @own_grid, @current_band, @logbook.sheet))
   }
 }
 

@@ -12,7 +12,7 @@ spec fn agrees(line: [u8], index: Size, name: [u8]) -> Bool {
 }
 
 // Whether the line has this contact's call, and then any part of its band and received grid.
-spec fn is_start_of(line: [u8], contact: Contact) -> Bool {
+spec fn is_full_start_of(line: [u8], contact: Contact) -> Bool {
   opaque
 
   words = line.word_list()
@@ -23,31 +23,52 @@ spec fn is_start_of(line: [u8], contact: Contact) -> Bool {
     and agrees(line, 2, contact.received)
 }
 
-proof fn starts_can_be_finished(line: [u8], contact: Contact) {
-  claim can_finish(line, contact) == is_start_of(line, contact)
+// Whether the line has this contact's call, and then any part of its received grid.
+spec fn is_short_start_of(line: [u8], contact: Contact) -> Bool {
+  opaque
 
-  if can_finish(line, contact) {
+  words = line.word_list()
+  1 <= words.size <= 2
+    and spells(words[0], contact.call)
+    and not is_band_name(contact.call)
+    and agrees(line, 1, contact.received)
+}
+
+spec fn is_start_of(line: [u8], current_band: Band?, contact: Contact) -> Bool {
+  is_full_start_of(line, contact)
+    or (is_short_start_of(line, contact) and current_band == contact.band)
+}
+
+proof fn starts_can_be_finished(line: [u8], current_band: Band?, contact: Contact) {
+  claim can_finish(line, current_band, contact) == is_start_of(line, current_band, contact)
+
+  if can_finish(line, current_band, contact) {
     prove every rest: List<u8> {
-      if is_full_line_for(line + rest, contact) { is_start_of(line, contact) }
+      if is_line_for(line + rest, current_band, contact) {
+        is_start_of(line, current_band, contact)
+      }
     } by {
-      if is_full_line_for(line + rest, contact) { prefix_is_start(line, rest, contact) }
+      if is_line_for(line + rest, current_band, contact) { prefix_is_start(line, rest, contact) }
     }
   }
 
-  if is_start_of(line, contact) {
+  if is_full_start_of(line, contact) {
     prove every name in [contact.band.label] + contact.band.other_names {
-      if agrees(line, 1, name) { can_finish(line, contact) }
+      if agrees(line, 1, name) { can_finish(line, current_band, contact) }
     } by {
-      if agrees(line, 1, name) { finish(line, name, contact) }
+      if agrees(line, 1, name) { finish_full(line, current_band, name, contact) }
     }
   }
+
+  if is_short_start_of(line, contact) { finish_short(line, contact) }
 }
 
 proof fn prefix_is_start(line: [u8], rest: [u8], contact: Contact) {
-  require is_full_line_for(line + rest, contact)
+  require is_full_line_for(line + rest, contact) or is_short_line_for(line + rest, contact)
   require line.word_list() is [call, ..] and spells(call, contact.call)
 
-  claim is_start_of(line, contact)
+  claim if is_full_line_for(line + rest, contact) { is_full_start_of(line, contact) }
+  claim if is_short_line_for(line + rest, contact) { is_short_start_of(line, contact) }
 
   if word_lemmas.ends_in_word(line) and rest.size > 0 and not rest[0].is_space() {
     word_lemmas.joined_inside(line, rest)
@@ -58,12 +79,12 @@ proof fn prefix_is_start(line: [u8], rest: [u8], contact: Contact) {
 }
 
 // Types what's missing of the band's name and of the grid.
-proof fn finish(line: [u8], name: [u8], contact: Contact) {
-  require is_start_of(line, contact) and agrees(line, 1, name)
+proof fn finish_full(line: [u8], current_band: Band?, name: [u8], contact: Contact) {
+  require is_full_start_of(line, contact) and agrees(line, 1, name)
   require name == contact.band.label.bytes
     or any other in contact.band.other_names { name == other.bytes }
 
-  claim can_finish(line, contact)
+  claim can_finish(line, current_band, contact)
 
   words = line.word_list()
   grid = contact.received.bytes
@@ -82,5 +103,24 @@ proof fn finish(line: [u8], name: [u8], contact: Contact) {
     rest = grid[words[2].size..]
     word_lemmas.word_extended(line, rest)
     prove is_full_line_for(line + rest, contact)
+  }
+}
+
+// Types what's missing of the grid.
+proof fn finish_short(line: [u8], contact: Contact) {
+  require is_short_start_of(line, contact)
+
+  claim can_finish(line, contact.band, contact)
+
+  words = line.word_list()
+  grid = contact.received.bytes
+  if words.size == 1 {
+    rest = [' '] + grid
+    word_lemmas.word_added(line, grid)
+    prove is_short_line_for(line + rest, contact)
+  } else {
+    rest = grid[words[1].size..]
+    word_lemmas.word_extended(line, rest)
+    prove is_short_line_for(line + rest, contact)
   }
 }
