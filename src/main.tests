@@ -402,6 +402,8 @@ data Line { station: Station, radio: Radio, sent: Square, received: Square }
 
 type Step =
   | work(Station, Radio, Square)
+  | work_with_no_band(Station, Square)
+  | mistype(Radio)
   | move(Square)
   | ask_score
   | enter(Entrant)
@@ -443,6 +445,13 @@ fn recount(log: [Line], entrant: Entrant?) -> Int {
   counted.sum(line => line.radio.points(entrant)) * (received + roved)
 }
 
+// Adds the line to the log, and checks what was printed for it.
+fn check_receipt(printed: Str, line: Line, edit log: List<Line>, entrant: Entrant?) {
+  expect printed.contains("DUPE") == log.has(line)
+  log.push(line)
+  expect printed.starts_with("#{log.size} ") and printed.contains("Score {recount(log, entrant)} (")
+}
+
 test "the logger agrees with a plain list, through moves, contests, edits, other runs and power cuts" (
   first: Line,
   steps: Steps,
@@ -452,18 +461,27 @@ test "the logger agrees with a plain list, through moves, contests, edits, other
     write_file("log", text_of(log, entrant))
     io.sync("log")
     io.sync_parent("log")
-    var logger = start_command("log")
+    var logger = start_command("log"), tuned: Radio? = none
     wait(1s)
 
     for step in steps {
       match step {
         :work(station, radio, received) => {
           line = Line { station, radio, sent: here, received }
-          printed = reply(logger, line.typed())
-          expect printed.contains("DUPE") == log.has(line)
-          log.push(line)
-          expect printed.starts_with("#{log.size} ")
-            and printed.contains("Score {recount(log, entrant)} (")
+          check_receipt(reply(logger, line.typed()), line, edit log, entrant)
+          tuned = radio
+        }
+        :work_with_no_band(station, received) => {
+          printed = reply(logger, "{station.call} {received.grid}")
+          if tuned is some(radio) {
+            check_receipt(printed, Line { station, radio, sent: here, received }, edit log, entrant)
+          } else {
+            expect printed == "" and logger.stderr().ends_with("{asks_for_band}\n")
+          }
+        }
+        :mistype(radio) => {
+          expect reply(logger, "K1ABC {radio.typed} FN4") == ""
+          tuned = none
         }
         :move(square) => {
           here = square
@@ -499,7 +517,7 @@ test "the logger agrees with a plain list, through moves, contests, edits, other
         }
         :lose_power => {
           power_loss()
-          here = log[log.size - 1].sent
+          (here, tuned) = (log[log.size - 1].sent, none)
           logger = start_command("log")
           wait(1s)
           expect logger.stdout().contains("Score {recount(log, entrant)} (")
@@ -1133,3 +1151,25 @@ test "a duplicate sets the current band, and a lookup doesn't, even of a band's 
 }
 
 expect entry.help.contains("CALL GRID")
+
+test "two runs that log at once each keep their own current band" with scenarios {
+  inputs = ["50", "432"].map(band => ":grid FN31\nK1ABC {band} FN42\nW{band}A FN20\nW{band}B FN20")
+  with_tool(() => {
+    simulate(except: [:error, :crash, :power_loss], () => {
+      runs = tasks.map_index(2, index => run_command("log", input: inputs[index]))
+      expect runs.all(ran => ran.exit_code == 0)
+    })
+
+    expect logged().filter(line => line.starts_with("W")).sorted()
+      == ["W432A 432 FN31 FN20", "W432B 432 FN31 FN20", "W50A 50 FN31 FN20", "W50B 50 FN31 FN20"]
+  })
+}
+
+test "correcting the last contact's band in the log doesn't change the current band"
+    with scenarios {
+  with_running_logger(first_line, logger => {
+    _ = reply(logger, "W2XYZ 222 FN20")
+    each(Editor.all).save(io.read_text("log").replace(" 222 ", " 432 "))
+    expect reply(logger, "W2XYZ FN20").starts_with("#3 W2XYZ 222 FN20 from FN31: new mult.")
+  })
+}

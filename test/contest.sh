@@ -42,3 +42,17 @@ wait "$other"
 [ "$(cat first second | grep '^#' | grep -vc DUPE)" -eq "$(grep '^K' in | sort -u | wc -l)" ]
 echo ":score" | "$PROGRAM" shared.log > out
 expect_score shared.log
+
+# Leaving out each band that repeats changes no receipt, no line of the log and nothing that's
+# handed in, apart from the times.
+{ printf ':contest K2ROV/R JAN\n:grid FN33\n'; contacts 400 5; } > full
+awk 'NR > 2 && $2 == band { print $1, $3; next } { band = $2; print }' full > short
+[ "$(grep -c '^K[^ ]* FN' short)" -gt 50 ]
+for form in full short; do
+  cp large.log "$form.log"
+  "$PROGRAM" "$form.log" < "$form" > "$form.out"
+  cut -d ' ' -f 2- "$form.log" >> "$form.out"
+  "$PROGRAM" --cabrillo "$form.log" > file
+  cut -d ' ' -f 1-3,6- file >> "$form.out"
+done
+cmp full.out short.out
