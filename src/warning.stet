@@ -51,6 +51,9 @@ fn Draft.could_become(self, contact: Contact) -> Bool {
     and @third.could_become(contact.received)
 }
 
+// Whether a draft that could become a contact has all of that contact's grid.
+fn Draft.is_whole(self) -> Bool { @third.text.size == 4 or Grid.of(@second.text) is not none }
+
 // Whether the line has this contact's call, and typing on could make it that contact's line.
 spec fn can_finish(line: [u8], current_band: Band?, contact: Contact) -> Bool {
   opaque
@@ -87,9 +90,12 @@ pub fn for_line(line: Str, own_grid: Grid?, current_band: Band?, sheet: Sheet) -
   sent = own_grid else return :clear
   draft = Draft.read(line, sent, current_band) else return :clear
   if not sheet.contacts.any(earlier => draft.could_become(earlier)) { return :clear }
-  if draft.third.text.size == 4 or Grid.of(draft.second.text) is not none {
-    :certain
-  } else {
-    :possible
+
+  prove every earlier in sheet.contacts {
+    if draft.could_become(earlier) { is_line_for(line, current_band, earlier) == draft.is_whole() }
+  } by {
+    if draft.could_become(earlier) { whole_lines(line, current_band, draft, earlier) }
   }
+
+  if draft.is_whole() { :certain } else { :possible }
 }

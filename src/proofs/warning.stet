@@ -117,10 +117,26 @@ proof fn finish_short(line: [u8], contact: Contact) {
   if words.size == 1 {
     rest = [' '] + grid
     word_lemmas.word_added(line, grid)
-    prove is_short_line_for(line + rest, contact)
+    prove line + rest == line + [' '] + grid
+    prove is_line_for(line + rest, contact.band, contact)
   } else {
     rest = grid[words[1].size..]
     word_lemmas.word_extended(line, rest)
-    prove is_short_line_for(line + rest, contact)
+    prove is_line_for(line + rest, contact.band, contact)
+  }
+}
+
+// No band's name begins with a grid, so a line's second word tells a whole short line from the
+// rest.
+proof fn whole_lines(line: Str, current_band: Band?, draft: Draft, contact: Contact) {
+  require Draft.read(line, contact.sent, current_band) == draft
+  require is_start_of(line, current_band, contact)
+
+  claim is_line_for(line, current_band, contact) == draft.is_whole()
+
+  prove every name in [contact.band.label] + contact.band.other_names {
+    name.size < 3 or name[0].is_digit() or not name[2].is_digit()
+  } by {
+    cases contact.band
   }
 }
