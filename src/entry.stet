@@ -79,6 +79,17 @@ pub spec fn is_line_for(line: [u8], current_band: Band?, contact: Contact) -> Bo
     or (is_short_line_for(line, contact) and current_band == contact.band)
 }
 
+// Whether the line has this band where a contact's goes.
+pub spec fn names_band(line: [u8], band: Band) -> Bool {
+  opaque
+  line.word_list() is [_, name, _] and spells_band(name, band)
+}
+
+// Whether a line that has been accepted named this band.
+pub spec fn was_typed(band: Band) -> Bool {
+  any parse(line, _, _) returned _ { names_band(line, band) }
+}
+
 spec fn is_move_to(line: [u8], grid: Grid) -> Bool {
   line.word_list() is [command, operand] and spells(command, ":GRID") and spells(operand, grid)
 }
@@ -109,6 +120,10 @@ pub fn parse(line: Str, own_grid: Grid?, current_band: Band?) -> Entry {
   claim every contact: Contact {
     (succeeds and result == :contact(contact))
       == (is_line_for(line, current_band, contact) and own_grid == contact.sent)
+  }
+
+  claim if succeeds and result is :contact(contact) {
+    names_band(line, contact.band) or current_band == contact.band
   }
 
   claim every grid: Grid {
@@ -163,6 +178,24 @@ pub fn parse(line: Str, own_grid: Grid?, current_band: Band?) -> Entry {
   }
 
   :contact(contact)
+}
+
+// Leaving out the current band gives the same entry as typing it, so nothing later can tell which
+// was done. Nor does the current band matter to a line that has its own.
+pub proof fn band_can_be_left_out(short: Str, full: Str, own_grid: Grid, band: Band, other: Band?) {
+  require short.word_list() is [call, grid]
+    and full.word_list() is [same_call, name, same_grid]
+    and (same_call, same_grid) == (call, grid)
+    and spells_band(name, band)
+
+  claim if parse(short, own_grid, band) returns :contact(contact) {
+    parse(full, own_grid, other) returns :contact(same) and same == contact
+  }
+
+  claim if parse(full, own_grid, other) returns :contact(contact)
+      and not is_band_name(contact.call) {
+    parse(short, own_grid, band) returns :contact(same) and same == contact
+  }
 }
 
 fn parse_short(first: Str, second: Str, own_grid: Grid?, current_band: Band?) -> Contact {

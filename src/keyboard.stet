@@ -11,9 +11,13 @@ import ./session { Hints, Session }
 
 // Runs until the operator leaves. Fails with NoTerminal if the terminal can't show a line editor.
 pub fn run(edit session: Session) {
+  claim session.keeps_to_typed_bands(old session.current_band)
+
   var input = prompt.Input.new("", session.logbook.sheet.contacts.map(as_typed))
   input.show_suggestions = true
   loop {
+    invariant session.keeps_to_typed_bands(old session.current_band)
+
     // After a signal, the program ends by that signal once main returns.
     answer = read_line(edit input, edit session) catch screen_io.Interrupted(_) { return }
     line = match answer {
@@ -38,6 +42,8 @@ pub fn run(edit session: Session) {
 }
 
 fn read_line(edit input: prompt.Input, edit session: Session) -> prompt.LineResult {
+  claim session.current_band == old session.current_band
+
   (own_grid, current_band) = (session.own_grid, session.current_band)
   on_band = if current_band is some(band) { " {band.label}" } else { "" }
   input.label = [tui.Run { text: "{own_grid else ""}{on_band}> ", style: tui.Style { bold: true } }]

@@ -26,6 +26,11 @@ claim never uses io.Appender.add except [Logbook.add]
 claim never uses io.Appender.cut_to except [Logbook.add]
 claim never uses Logbook.add except [Session.run]
 
+// No contact is logged on a band that no line of this run has named.
+claim before Logbook.add(_, fact) {
+  if fact is :contact(contact) { entry.was_typed(contact.band) }
+}
+
 // A missing log is only created once, at the start, and any other turn looks for it first.
 claim before LogFile.create_if_missing(_) { not LogFile.create_if_missing called }
 claim before io.open_to_write(_, create, _) { not create }
@@ -52,6 +57,8 @@ fn run_plain_lines(edit session: Session) -> u8 {
 
   var input = io.stdin(), number = 0, exit_code: u8 = 0
   while input.read_line() is some(bytes) {
+    invariant session.keeps_to_typed_bands(old session.current_band)
+
     number += 1
     line = bytes.utf8_lossy()
     typed = entry.parse(line, session.own_grid, session.current_band) catch refusal {

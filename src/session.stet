@@ -56,6 +56,11 @@ pub fn Session.forget_band(edit self) {
   @current_band = none
 }
 
+// Whether any current band is the earlier one, or has been typed since.
+pub spec fn Session.keeps_to_typed_bands(self, earlier: Band?) -> Bool {
+  if @current_band is some(band) { earlier == band or entry.was_typed(band) }
+}
+
 // What the line editor asks as a line is typed. It's a port so that the editor's closures can share
 // the session, which one of them changes.
 pub port Hints {
