@@ -47,8 +47,6 @@ proof fn mode_reads_back(logged_at: [u8], mode: Mode) {
   claim line.word_list() == [logged_at, ":mode".bytes, mode.label.bytes]
   claim not line.has('\n') and line.trim_end_chars(lost_bytes) == line
   claim spells_fact(line, :mode(mode))
-
-  word_lemmas.word_added(with_command, mode.label)
 }
 
 // More text only changes the last line, and adds lines after it.
