@@ -14,16 +14,17 @@ The log is created if it's missing at the start, and carried on if it isn't.
     You are in FN31.
     FN31> k1abc/r 144 fn42
     #1 K1ABC/R 144 FN42 from FN31: new mult. Score 1 (1 point x 1 mult)
-    FN31> k1abc/r 2m fn42
+    FN31 144> k1abc/r 2m fn42
     #2 K1ABC/R 144 FN42 from FN31: DUPE. Score 1 (1 point x 1 mult)
-    FN31> k1abc/r 144 fn43
+    FN31 144> k1abc/r fn43
     #3 K1ABC/R 144 FN43 from FN31: new mult. Score 4 (2 points x 2 mults)
-    FN31> 1?c
+    FN31 144> 1?c
       K1ABC/R    worked on 144 FN42, 144 FN43
 
 | Type | To |
 |-|-|
 | `CALL BAND GRID` | log a contact, with the grid that you received |
+| `CALL GRID` | log one on your current band |
 | a part of a call, such as `ABC` or `K1?C` | list the earlier calls that match, and where they've been worked from your grid |
 | `:grid GRID` | set your own grid, which is the one that you send |
 | `:contest CALL NAME` | set your own call, and the contest: JAN, JUN or SEP |
@@ -33,13 +34,15 @@ The log is created if it's missing at the start, and carried on if it isn't.
 | Tab | complete a call from its beginning, or from any part of it |
 | Up, Ctrl-R, Right | recall an earlier line, search for one, or accept the dimmed suggestion |
 
+Your current band is that of the last contact that this run logged, and the prompt shows it. Each run starts with none, so type the band for its first contact. From a pipe, any refused line clears it too, since that line may have named a new one.
+
 The line turns **yellow and underlined** once you've typed a call that you've worked from this grid, and stays so while typing on could make it a duplicate. It turns **red** when the whole line is a duplicate.
 
 The bands are 160M, 80M, 60M, 40M, 30M, 20M, 17M, 15M, 12M, 10M, 50, 4M, 144, 222, 432, 902, 1.2G, 2.3G, 3.4G, 5.7G, 10G, 24G, 47G, 75G, 122G, 134G, 241G and LIGHT. Other usual names work too, such as 2M, 70CM and 1296.
 
 With no contest, each contact that isn't a duplicate is a point, and each grid received on a band is a multiplier. The score is points times multipliers.
 
-The log is text, with a line of `TIME CALL BAND SENT RECEIVED` for each contact, and a line such as `TIME :contest K2ROV/R JAN` or `TIME :mode CW` for each of those commands. To correct a mistake, edit it, even while the logger is running. Save before you log the next contact, or the editor will write over it. Entries can also come from a pipe:
+The log is text, with a line of `TIME CALL BAND SENT RECEIVED` for each contact, and a line such as `TIME :contest K2ROV/R JAN` or `TIME :mode CW` for each of those commands. A contact's line there always needs its band. To correct a mistake, edit it, even while the logger is running. Save before you log the next contact, or the editor will write over it. Entries can also come from a pipe:
 
     printf ':grid FN31\nW2XYZ 432 FN20\n' | tmp/main contest.log
 
@@ -60,13 +63,13 @@ Give your call and the contest. A call that ends in `/R` is a rover's.
     You are in FN31.
     FN31> k1abc 144 fn42
     #1 K1ABC 144 FN42 from FN31: new mult. Score 2 (1 point x 2 mults)
-    FN31> :mode cw
+    FN31 144> :mode cw
     Mode is CW.
-    FN31> :grid FN32
+    FN31 144> :grid FN32
     You are in FN32.
-    FN32> k1abc 1296 fn42
+    FN32 144> k1abc 1296 fn42
     #2 K1ABC 1.2G FN42 from FN32: new mult. Score 20 (5 points x 4 mults)
-    FN32> :quit
+    FN32 1.2G> :quit
 
 The last `:contest` governs the whole log, so you can also set or correct it afterwards. A contact that isn't a duplicate earns:
 
@@ -96,13 +99,16 @@ Type any paper contacts into the log, with their own times. A contact's mode is 
 
 ## What's proved
 **What you type**
-- A line is taken as a contact exactly when it's a call, a band and a grid, and you have a grid of your own. The contact is the one that the line spells, sent from your grid. A line is a move exactly when it's `:grid` and a grid, and any other line whose first word is `:grid` is refused as one that may have been a move.
+- A line is taken as a contact exactly when you have a grid of your own, and it's a call, a band and a grid, or you have a current band and it's a call and a grid. In that short form the call can't be a band's name. The contact is the one that the line spells, sent from your grid. A line is a move exactly when it's `:grid` and a grid, and any other line whose first word is `:grid` is refused as one that may have been a move.
 - A line is a partial call exactly when it's one word of nothing but the letters A to Z in either case, digits, `/` and `?`.
 - A line sets a contest exactly when it's `:contest`, a call and a contest's name, and a mode exactly when it's `:mode` and a mode's name. Any other line that begins with one of those commands is refused, and isn't taken for a move.
 - A line that's none of the above is refused, unless it's blank, `:score`, `:help` or `:quit`.
 - The loop that reads a pipe only gives exit code 0 if each line that it read was accepted and carried out.
 - A grid is accepted exactly when it's two letters from A to R, in either case, followed by two digits. A call is accepted exactly when it has only letters, digits and `/`, with a letter and a digit. No name means two bands.
 - Your grid starts as the one that the log's last contact was sent from. A move sets it, and no other accepted entry changes it.
+- A contact with no band is the very same entry as that line with your current band typed in. Only the entry goes on to be logged, scored and handed in.
+- A run starts with no current band. A contact that's logged sets it, and no other accepted entry changes it, nor does a contact that couldn't be saved.
+- No contact is logged on a band unless a line that this run accepted had that band. A line that you recall from an earlier run and enter counts as one.
 
 **Duplicates and the score**
 - A contact is reported as a DUPE exactly when an earlier one in the log has the same call, band, sent grid and received grid. So a station is workable when either of you is in a new grid.
@@ -135,7 +141,8 @@ Type any paper contacts into the log, with their own times. A contact's mode is 
 - That an unfinished last line is reported, and that the logged time is right.
 - Which names the bands, contests and modes have, the verdicts other than DUPE, completion, the list of matches, the history, and the rest of what's printed.
 - Getting a line from the keyboard or a pipe, and drawing its warning in color. From a pipe, which exit code a failure gives, that the program ends with the loop's code, and that contacts are refused after a refused or mistyped `:grid`.
-- The whole program against a plain list, through moves, contests, edits, other runs and power cuts, and the built program's score for 200,000 contacts against a separate count.
+- That a refused line clears the current band from a pipe, and not at a terminal, and that the prompt shows the band.
+- The whole program against a plain list, through moves, contacts with no band, contests, edits, other runs and power cuts, and the built program's score for 200,000 contacts against a separate count. On that log, its receipts, log lines and Cabrillo file are compared with and without the bands typed.
 
 ## What's checked as it runs
 - At a terminal, that the line editor only submits a line that was accepted. If it didn't, the logger would stop without logging it.
