@@ -99,38 +99,45 @@ Type any paper contacts into the log, with their own times. A contact's mode is 
 
 ## What's proved
 **What you type**
-- A line is taken as a contact exactly when you have a grid of your own, and it's a call, a band and a grid, or you have a current band and it's a call and a grid. In that short form the call can't be a band's name. The contact is the one that the line spells, sent from your grid. A line is a move exactly when it's `:grid` and a grid, and any other line whose first word is `:grid` is refused as one that may have been a move.
-- A line is a partial call exactly when it's one word of nothing but the letters A to Z in either case, digits, `/` and `?`.
-- A line sets a contest exactly when it's `:contest`, a call and a contest's name, and a mode exactly when it's `:mode` and a mode's name. Any other line that begins with one of those commands is refused, and isn't taken for a move.
-- A line that's none of the above is refused, unless it's blank, `:score`, `:help` or `:quit`.
-- The loop that reads a pipe only gives exit code 0 if each line that it read was accepted and carried out.
+- A line is taken as a contact exactly when you have a grid of your own, and the line is `CALL BAND GRID` or `CALL GRID`. The short form also needs a current band, and a call that isn't a band's name. The contact is the one that you typed, sent from your grid.
 - A grid is accepted exactly when it's two letters from A to R, in either case, followed by two digits. A call is accepted exactly when it has only letters, digits and `/`, with a letter and a digit. No name means two bands.
-- Your grid starts as the one that the log's last contact was sent from. A move sets it, and no other accepted entry changes it.
-- A contact with no band is the very same entry as that line with your current band typed in. Only the entry goes on to be logged, scored and handed in.
-- A run starts with no current band. A contact that's logged sets it, and no other accepted entry changes it, nor does a contact that couldn't be saved.
-- No contact is logged on a band unless a line that this run accepted had that band. A line that you recall from an earlier run and enter counts as one.
+- A line is a partial call exactly when it's one word of nothing but the letters A to Z in either case, digits, `/` and `?`.
+- `:grid` is accepted exactly when a grid follows it, `:contest` when a call and a contest's name do, and `:mode` when a mode's name does.
+- Any other line is refused, unless it's blank, `:score`, `:help` or `:quit`.
+- Reading a pipe only ends in success if each line that was read was accepted and carried out. That the program then exits with that code is only tested.
+
+**Your grid and band**
+- Your grid starts as the one that the log's last contact was sent from. `:grid` sets it, and no other accepted line changes it.
+- A run starts with no current band. A contact that's logged sets it, and no other accepted line changes it, nor does a contact that couldn't be saved.
+- A contact with no band is logged, scored and handed in just as if you had typed the band. That the band filled in is your current one, and not an earlier one of this run, is only tested.
+- No contact is logged on a band unless a line that this run accepted had that band. A line from an earlier run counts once you enter it, whether you recalled it or took the dimmed suggestion.
 
 **Duplicates and the score**
 - A contact is reported as a DUPE exactly when an earlier one in the log has the same call, band, sent grid and received grid. So a station is workable when either of you is in a new grid.
-- The score that's printed for a contact, `:contest` or `:score` equals a recount of the whole log, by the rules above for its last contest, or for none. A duplicate or a contact outside the contest leaves it alone, and any other contact raises it.
-- A typed line gets a warning exactly when typing on could make it a duplicate of the call that it already has. The warning is the red one exactly when the line is a duplicate as it stands, so never on a line that Enter refuses.
+- The score that's printed for a contact, `:contest` or `:score` equals a recount of the whole log, by the rules above. A duplicate, or a contact on a band outside the contest, leaves it alone. Any other contact raises it.
+- Once you've typed a call, the line is due a warning exactly when it's a duplicate or typing on could make it one. Red is chosen exactly when it's a duplicate as it stands, so never for a line that Enter refuses. Showing the warning is only tested, and none shows during a Ctrl-R search.
 
 **The log**
-- The dupe sheet holds just the contacts on the log's lines, in order, and its last contest and mode, as a fresh reading would. A log is refused exactly when it has a damaged line, by the number of the first. A last line with no line break never counts as damaged, whatever is in it.
-- An added contact, contest or mode reads back after all the earlier lines, however the log ended.
-- Nothing is printed for a contact, `:contest` or `:mode` until it has been written and synced, or for `:score` or a partial call until the file has been checked for changes. A log that has a contest or a mode is synced as a run opens it.
-- The step that creates a missing log runs only once. Every later turn that the logger takes at the file begins by finding that it's there, and looks again after any wait for its lock.
-- The program only reads the log, locks it, adds to it, syncs it, and takes back an addition whose sync failed. Only an entered contact, `:contest` or `:mode` adds to it, and only once each time that it's carried out. That the keyboard and the pipe carry out each line once is only tested.
+- The logger goes by just the contacts in the log, in order, and by its last contest and mode, as a fresh reading would.
+- A log is refused exactly when it has a damaged line, and you're given the number of the first.
+- A contact, contest or mode that's added reads back after all the earlier lines, however the log ended.
+- A contact, `:contest` or `:mode` is only confirmed once it has been written and synced to the disk. A log that has a contest or a mode is also synced as a run starts.
+- `:score` and a partial call are only answered once the file has been checked for changes.
+- After the start, the logger checks that the log is still there before each use, and again after waiting for another program. If the log goes just after that check, an empty file can still be left, as described above.
+- Apart from creating the log, the program only reads it, locks it, adds to it, syncs it, and takes back an addition whose sync failed.
+- Only a contact, `:contest` or `:mode` that you enter adds to the log, and once each time that it's carried out. That each line is carried out just once is only tested.
 
 **Cabrillo**
 - The file has one QSO line for each of the log's contacts on the contest's bands, and no other. They're in order of time, with ties in the log's order, and each has the mode of the nearest `:mode` line above it, else PH.
-- The claimed score is the one that `:score` shows for that log, and is what those QSOs come to when they're scored afresh in the file's order. How the headers and each line are spelled, including the date and the minute, is only tested.
-- `--cabrillo` only reads and locks the log. It prints nothing but that file, and only once it has read a log that has a contest and no damaged line.
+- The claimed score is the one that `:score` shows for that log, and is what those QSOs come to when they're scored afresh.
+- Those two rules cover what's chosen for the file. That the right calls, band, grids, mode, time and score are then written on each line is only tested.
+- `--cabrillo` only reads and locks the log. Its standard output is just that file, and is empty unless the log has a contest and no damaged line.
 
 **Where the proofs stop**
-- "The log" is the file as it was last read, less any byte-order mark, and what this run has added since. The proofs trust Stet's library to say whether the file has changed, and to take back a write that failed. It misses an edit that keeps the file's size and comes within one tick of the disk's clock after a write.
+- Two kinds of unreadable line don't count as damaged: a last line with no line break, and a line that ends in `#unfinished`. They're skipped, so a contact on one isn't scored, warned of or handed in. The logger adds that mark to such a last line, so take it off when you mend the line.
+- "The log" is the file as it was last read, and what this run has added since. The proofs trust Stet's library to say whether the file has changed, and to take back a write that failed. The library can miss an edit that keeps the file's size and comes just after a write, or within two seconds on a FAT card.
 - Before each warning, the program tries to check the file for changes. If it's busy, missing or can't be read, the warning goes by the last good reading.
-- They say nothing of a crash in the middle of a write, or of a call that panics.
+- The proofs say nothing of a crash in the middle of a write, or of what happens if the program panics.
 
 ## What's only tested
 - That edits, including one that keeps the log's size, and a second logger's contacts are noticed, even in the middle of a line.
