@@ -1173,3 +1173,21 @@ test "correcting the last contact's band in the log doesn't change the current b
     expect reply(logger, "W2XYZ FN20").starts_with("#3 W2XYZ 222 FN20 from FN31: new mult.")
   })
 }
+
+const gone_report = "rover: gone from the log: "
+
+test "a contact that an editor wrote over is reported once, and logging goes on" with scenarios {
+  with_running_logger("", logger => {
+    _ = reply(logger, ":grid FN31\nK1ABC 144 FN42")
+    opened = io.read_text("log")
+    _ = reply(logger, "W2XYZ 144 FN20")
+    report = gone_report + io.read_text("log")[opened.size..]
+    each(Editor.all).save(opened)
+
+    expect reply(logger, "N3DEF 144 FN10").starts_with("#2 N3DEF ")
+    expect logger.stderr() == report
+    _ = reply(logger, ":score\n:quit")
+    expect (logger.exit_code(), logger.stderr()) == (0, report)
+    expect logged() == ["K1ABC 144 FN31 FN42", "N3DEF 144 FN31 FN10"]
+  })
+}
