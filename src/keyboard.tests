@@ -355,3 +355,53 @@ test "a recalled line with no band is logged on the band that's current then" wi
     press(logger, "{up}{up}\r", "#7 W1AW 432 FN31")
   })
 }
+
+// Logs a contact, and returns the report that's due if it goes from the log.
+fn log_contact(logger: HostProcess, line: Str) -> Text {
+  earlier = io.read_text("log")
+  press(logger, "{line}\r", "{line} from FN31")
+  "rover: gone from the log: {io.read_text("log")[earlier.size..].trim()}"
+}
+
+fn count_gone(logger: HostProcess) -> Int { screen(logger).text().count("gone from the log") }
+
+test "however the operator leaves, a contact that has gone is reported" with scenarios {
+  with_logger(logger => {
+    report = log_contact(logger, "N3DEF 144 FN43")
+    write_file("log", earlier_contacts)
+    keys: Str? = each(control_d, ":quit\r", none)
+    if keys is some(typed) { logger.type_text(typed) } else { logger.signal(:term) }
+    expect logger.wait_for_exit(1s) == if keys is none { 143 } else { 0 }
+    expect screen(logger).text().contains(report) and count_gone(logger) == 1
+  })
+}
+
+test "a contact that's back in the log by Enter isn't reported, whatever a key saw" with scenarios {
+  with_logger(logger => {
+    _ = log_contact(logger, "N3DEF 144 FN43")
+    log = io.read_text("log")
+    write_file("log", "")
+    press(logger, ":scor", "> :scor")
+    write_file("log", log)
+    press(logger, "e\r", "4 contacts in the log.")
+    expect count_gone(logger) == 0
+  })
+}
+
+test "reports wait for a log that's missing or damaged, and come in the order logged"
+    with scenarios {
+  with_logger(logger => {
+    first = log_contact(logger, "N3DEF 144 FN43")
+    without_second = io.read_text("log")
+    second = log_contact(logger, "W1AW 144 FN31")
+    write_file("log", without_second)
+    press(logger, ":scor", "> :scor")
+
+    if each(false, true) { write_file("log", "oops\n") } else { io.remove("log") }
+    press(logger, "e\r", "rover: that failed")
+    expect count_gone(logger) == 0
+
+    write_file("log", earlier_contacts)
+    press(logger, "\r", "{first}\n{second}\n3 contacts in the log.")
+  })
+}
