@@ -2,6 +2,7 @@
 
 ## Open questions
 - Should a terminal with no line editor, such as `TERM=dumb`, keep the current band after a refused line? It's read as a pipe is, with no prompt to show the band, so for now the band is cleared there too.
+- If I paste back a contact that was reported as gone, and it goes again, should I be told again? "Tell me once" is taken to mean once each time that it goes, so for now I am.
 
 ## Rules that must always hold
 1. A contact is a duplicate exactly when an earlier one has the same call, band, sent grid and received grid.
@@ -17,6 +18,7 @@
 11. A contest or mode that I've been told is set survives a power cut, as a contact does, and with rule 6's limit.
 12. A contact typed without its band is logged, scored and handed in exactly as if I had typed the band.
 13. No contact is logged on a band that I haven't typed in this run. A line that I recall and enter counts as typed.
+14. If a contact that this run logged goes from the log, I'm told, and never while it's still there.
 
 ## Other rules
 - Case is ignored in calls, bands, grids, contests and modes, and they're logged in capitals.
@@ -40,6 +42,9 @@
 - The dimmed suggestion needs the same case as the earlier line, and those from earlier runs are in capitals. Tab takes either case.
 - Times in the log are UTC, and play no part in duplicates or the score. Nor are they checked against the contest's dates.
 - Changes that others make to the log are picked up at the next key, or from a pipe at the next contact, partial call, `:contest`, `:mode` or `:score`. While the log is damaged or missing, or another logger is writing to it, the highlight and completion go by the last good reading. An edit that keeps the log's size can be missed if it comes within one tick of the disk's clock after a contact, which is up to two seconds on a FAT card.
+- A contact of this run is still in the log if a line anywhere has its time, call, band and grids, however they're spelled. Each line stands for one contact, and one that's marked `#unfinished` stands for none.
+- Contacts that have gone are reported in the order logged, just before the answer to the next contact, partial call, `:contest`, `:mode` or `:score`, or as the run ends. One that's back by then isn't reported. Nothing is put back, and the exit code is unchanged.
+- Those reports wait while the log is missing, damaged or can't be read, so a run that ends then gives none. Nor does one that's killed, or that a signal ends while it has no line editor. A run that has logged a contact waits for another logger's write before it ends.
 - While the log is missing, `:grid`, `:help` and `:quit` still work. Any file that then gets its name is the log, and is read afresh. A log that's emptied or replaced counts as edited.
 - The logger only appends. It never replaces the log, or removes a saved line.
 - A last line that can't be read and has no line break is taken for one that a crash cut short, even if it was typed by hand or the file isn't a log. It doesn't count, is reported, and is marked `#unfinished` when the next line is added. A marked line is skipped without a report, so take the mark off if you mend it.

@@ -42,7 +42,11 @@ The bands are 160M, 80M, 60M, 40M, 30M, 20M, 17M, 15M, 12M, 10M, 50, 4M, 144, 22
 
 With no contest, each contact that isn't a duplicate is a point, and each grid received on a band is a multiplier. The score is points times multipliers.
 
-The log is text, with a line of `TIME CALL BAND SENT RECEIVED` for each contact, and a line such as `TIME :contest K2ROV/R JAN` or `TIME :mode CW` for each of those commands. A contact's line there always needs its band. To correct a mistake, edit it, even while the logger is running. Save before you log the next contact, or the editor will write over it. Entries can also come from a pipe:
+The log is text, with a line of `TIME CALL BAND SENT RECEIVED` for each contact, and a line such as `TIME :contest K2ROV/R JAN` or `TIME :mode CW` for each of those commands. A contact's line there always needs its band. To correct a mistake, edit it, even while the logger is running. Save before you log the next contact, or the editor will write over it. If a contact that this run logged goes from the log, even because you corrected or deleted it, you're told once on standard error, by the next receipt, score or lookup, or as you leave. The report has its line, for you to paste back:
+
+    rover: gone from the log: 2027-01-16T19:02:00Z W2XYZ 144 FN31 FN20
+
+Entries can also come from a pipe:
 
     printf ':grid FN31\nW2XYZ 432 FN20\n' | tmp/main contest.log
 
@@ -123,6 +127,7 @@ Type any paper contacts into the log, with their own times. A contact's mode is 
 - A contact, contest or mode that's added reads back after all the earlier lines, however the log ended.
 - A contact, `:contest` or `:mode` is only confirmed once it has been written and synced to the disk. A log that has a contest or a mode is also synced as a run starts.
 - `:score` and a partial call are only answered once the file has been checked for changes.
+- A contact that the logger is keeping track of is taken to have gone exactly when the log, as last read, has no line left for it, with each line standing for one contact. The check for those comes before each receipt, score and lookup. That it keeps track of each contact of this run, prints each report, and checks again as you leave is only tested.
 - After the start, the logger checks that the log is still there before each use, and again after waiting for another program. If the log goes just after that check, an empty file can still be left, as described above.
 - Apart from creating the log, the program only reads it, locks it, adds to it, syncs it, and takes back an addition whose sync failed.
 - Only a contact, `:contest` or `:mode` that you enter adds to the log, and once each time that it's carried out. That each line is carried out just once is only tested.
@@ -141,6 +146,7 @@ Type any paper contacts into the log, with their own times. A contact's mode is 
 
 ## What's only tested
 - That edits, including one that keeps the log's size, and a second logger's contacts are noticed, even in the middle of a line.
+- The reports of contacts that have gone, against a plain account, as lines are deleted, corrected, repeated, respelled, reordered, written over and pasted back.
 - That the contacts reported as logged survive kills, power cuts and a failing disk, in simulation. They're tried in pairs, and all three together. With all three, the only contacts excused are those logged after a line whose sync failed and that was never taken back (rule 6 in NOTES.md). A power cut that keeps only the end of a line leaves a damaged line, which you have to delete.
 - That a contest or a mode that was reported, or that a run started with, survives a power cut, and that runs that add them at once lose none.
 - `--cabrillo`'s exit codes, that it waits for a logger's write, and its text, against a plain model and a sponsor's count. The built program's file for 200,000 contacts is checked against sort and awk.

@@ -260,7 +260,7 @@ pub fn addition(ending: Ending, record: Record) -> Text {
   "{opening}{line}\n"
 }
 
-fn format_line(record: Record) -> Text {
+pub fn format_line(record: Record) -> Text {
   proved require record.logged_at.to_parts().1 == 0
 
   claim states(result, record) and not result.has('\n')

@@ -2,8 +2,10 @@
 // change the file, so each use takes a turn at it, and reads it again if it has changed.
 
 import io
+import system
 import ./log_file { LogFile }
 import ./log_format
+import ./own_contacts { OwnContacts }
 import ./record { Fact, Record }
 import ./sheet { Outcome, Sheet, repeats }
 
@@ -11,6 +13,7 @@ pub type Logbook {
   file: LogFile,
   pub readonly sheet: Sheet = Sheet(),
   ending: log_format.Ending = :line_break,
+  pub readonly own: OwnContacts = OwnContacts(),
   // This is none after a turn that failed, so that the next one trusts only the file.
   bookmark: io.Bookmark? = none,
   // The file's text as it was last read, and what has been added to it since.
@@ -18,6 +21,7 @@ pub type Logbook {
   pub readonly records: ProofOnly<List<Record>> = proof_only([]),
 }
   claim log_format.holds(@text, @records, @ending) and @sheet.sums_up(@records)
+  claim @own.agrees_with(@records)
   claim every method { @file.path == old @file.path }
 
 // Whether there was one turn at the file, which found this text. That's what was known before if
@@ -110,10 +114,23 @@ pub fn Logbook.add(edit self, fact: Fact) -> Outcome? {
     fail e
   }
 
+  spec earlier = @records
+  prove @own.agrees_with(earlier)
   (@text, @ending) = (proof_only(@text + turn.added), :line_break)
   @records = proof_only(@records + [record])
+  prove log_format.holds(@text, @records, @ending)
   @bookmark = turn.into_bookmark()
+  @own.add(record)
+  prove @own.agrees_with(@records)
   @sheet.apply(fact)
+}
+
+// Tells the operator which of this run's contacts have gone, as of the last turn. Only call it just
+// after one that succeeded, since an earlier one may have caught an editor in the middle of a save.
+pub fn Logbook.report_gone(edit self) {
+  for line in @own.take_gone() {
+    Log.line("rover: gone from the log: {system.unquoted_line(line)}")
+  }
 }
 
 fn save(edit turn: io.Appender, addition: Str) {
@@ -132,6 +149,7 @@ fn Logbook.take_turn(edit self, wait: Duration = forever) -> io.Appender {
     file = turn.file.read_all()
     found = log_format.text_of(file)
     log_format.Contents { records, sheet, ending } = log_format.read(found)
+    @own.look_for(records)
     (@text, @records) = (proof_only(found), proof_only(records))
     (@sheet, @ending) = (sheet, ending)
     report_if_unfinished(ending)

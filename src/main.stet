@@ -76,12 +76,22 @@ fn run_plain_lines(edit session: Session) -> u8 {
   exit_code
 }
 
-fn run(log: Path) -> u8 {
-  var session = Session.start(log)
+fn run_entries(edit session: Session) -> u8 {
   if not Terminal.is_terminal(:input) { return run_plain_lines(edit session) }
 
   keyboard.run(edit session) catch terminal.NoTerminal(_) { return run_plain_lines(edit session) }
   0
+}
+
+fn run(log: Path) -> u8 {
+  var session = Session.start(log)
+  exit_code = run_entries(edit session) catch e {
+    session.finish()
+    fail e
+  }
+
+  session.finish()
+  exit_code
 }
 
 // Returns 1 if the log has no contest, and otherwise 0.

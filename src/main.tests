@@ -163,7 +163,7 @@ test "with errors, kills and power cuts together, only what follows an unsaved l
 // `simulate` mostly tries one fault at a time, so this one makes sure of all three in every run.
 test "whichever change to the disk fails, and wherever a kill comes, a power cut loses no more"
     with scenarios {
-  (change, operation) = (each(0..12), each(1..=80))
+  (change, operation) = (each(0..12), each(1..=100))
   with_tool(() => {
     main_host().edit_disk(disk => { disk.failing_changes = [change] })
     (ran, killed) = sim.pause_at_file_operation(
@@ -172,7 +172,7 @@ test "whichever change to the disk fails, and wherever a kill comes, a power cut
       () => run_command("log", input: two_entries),
       caller => sim.kill(caller),
     )
-    if operation == 80 { expect killed is none }  // So no operation was left out.
+    if operation == 100 { expect killed is none }  // So no operation was left out.
     if change == 11 and killed is none { expect ran.exit_code == 0 }  // Nor was any change.
 
     main_host().edit_disk(disk => { disk.failing_changes = [] })

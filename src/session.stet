@@ -113,6 +113,12 @@ pub fn Session.run(edit self, typed: Entry) -> Bool {
     }
   }
 
+  // Any contacts that had gone by then are reported first.
+  claim before Logbook.report_gone(_) { Logbook.add returned _ or Logbook.refresh returned _ }
+  claim before Console.print(_) {
+    typed is :blank | :move(_) | :help | :quit or Logbook.report_gone called
+  }
+
   // The answer comes from the sheet as it then is, and a contact is judged against all the others.
   claim if succeeds and typed is :score { io.printed() == "{summary(@logbook.sheet)}\n" }
   claim if succeeds and typed is :contact(contact) {
@@ -138,10 +144,12 @@ pub fn Session.run(edit self, typed: Entry) -> Bool {
     :contact(contact) => {
       outcome = @logbook.add(:contact(contact)) else panic("a contact has an outcome")
       @current_band = contact.band
+      @logbook.report_gone()
       Console.print(receipt(contact, outcome, @logbook.sheet))
     }
     :search(heard) => {
       @logbook.refresh()
+      @logbook.report_gone()
       for line in calls.listing(@logbook.sheet.contacts, @own_grid, heard) { Console.print(line) }
     }
     :move(grid) => {
@@ -150,15 +158,18 @@ pub fn Session.run(edit self, typed: Entry) -> Bool {
     }
     :contest(contest) => {
       _ = @logbook.add(:contest(contest))
+      @logbook.report_gone()
       Console.print(contest_sentence(contest))
       Console.print(summary(@logbook.sheet))
     }
     :mode(mode) => {
       _ = @logbook.add(:mode(mode))
+      @logbook.report_gone()
       Console.print(mode_sentence(mode))
     }
     :score => {
       @logbook.refresh()
+      @logbook.report_gone()
       Console.print(summary(@logbook.sheet))
     }
     :help => Console.print(entry.help)
@@ -166,6 +177,15 @@ pub fn Session.run(edit self, typed: Entry) -> Bool {
   }
 
   true
+}
+
+// Takes a last look for contacts that have gone. A log that can't be read now doesn't show that any
+// has, and mustn't change how the run ends.
+pub fn Session.finish(edit self) {
+  if @logbook.own.is_empty() { return }
+
+  @logbook.refresh() catch _ { return }
+  @logbook.report_gone()
 }
 
 fn location(grid: Grid) -> Text { "You are in {grid}." }

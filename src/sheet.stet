@@ -187,6 +187,16 @@ pub fn Sheet.enter(edit self, contest: Contest) {
 
 // Takes in the log's next line. Only a contact has an outcome.
 pub fn Sheet.apply(edit self, fact: Fact) -> Outcome? {
+  claim @contest == if fact is :contest(contest) { some(contest) } else { old @contest }
+  claim @mode == if fact is :mode(mode) { some(mode) } else { old @mode }
+  claim if fact is :contact(contact) {
+    @contacts == old @contacts + [contact]
+      and result is some(outcome)
+      and (outcome is :duplicate) == repeats(old @contacts, contact)
+  } else {
+    @contacts == old @contacts
+  }
+
   match fact {
     :contact(contact) => return @add(contact)
     :contest(contest) => @enter(contest)

@@ -1,7 +1,7 @@
 #!/bin/sh
 # Corrects one character of a call while the built program, $PROGRAM, is running. The log keeps its
 # size and its inode, so only the real disk's times can show that it has changed. Then moves the
-# log away.
+# log away, and empties one that has many of the run's contacts.
 set -eu
 
 # Waits up to 30 s for the program to print this text.
@@ -50,3 +50,19 @@ wait "$logger" && status=0 || status=$?
 grep -q missing out
 [ ! -e contest.log ]
 [ "$(wc -l < moved.log)" -eq 3 ]
+
+# Each contact that has gone is reported whole, however many there are and however long its call is.
+: > out
+"$PROGRAM" emptied.log < keys > out 2> errors &
+logger=$!
+exec 3> keys
+awk 'BEGIN { print ":grid FN31"; for (n = 0; n < 1000; n++) print "K" n % 7 "A 144 FN42" }' >&3
+printf 'K%02000dA 144 FN42\n' 1 >&3
+await '#1001 '
+
+sed 's/^/rover: gone from the log: /' emptied.log > expected
+: > emptied.log
+exec 3>&-
+wait "$logger"
+cmp errors expected
+[ ! -s emptied.log ]
