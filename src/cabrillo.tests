@@ -268,3 +268,35 @@ test "the file has each contact once, and claims the score of a sponsor and of :
     expect run_command("log", input: ":score").stdout.count("Score {score.with_commas()} (") == 2
   })
 }
+
+fn marked_report(number: Int) -> Text {
+  "rover: line {number} is marked #unfinished, and isn't handed in\n"
+}
+
+test "each marked line is reported, and the rest are handed in" with scenarios {
+  log = """
+    2027-01-16T19:00:00Z :contest K2ROV/R JAN
+    2027-01-16T19:01:00Z K1ABC 144 FN31 FN42
+    2027-01-16T19:02:00Z W2XYZ 144 FN31 FN20 #unfinished
+
+    2027-01-16T19:03:00Z N3DEF 432 FN31 FN10
+    2027-01-16T19:0 #unfinished
+
+    """
+  file = """
+    START-OF-LOG: 3.0
+    CONTEST: ARRL-VHF-JAN
+    CALLSIGN: K2ROV/R
+    CATEGORY-STATION: ROVER
+    CLAIMED-SCORE: 9
+    QSO: 144 PH 2027-01-16 1901 K2ROV/R FN31 K1ABC FN42
+    QSO: 432 PH 2027-01-16 1903 K2ROV/R FN31 N3DEF FN10
+    END-OF-LOG:
+
+    """
+  with_log(log, () => {
+    expect run_command("--cabrillo log")
+      == CommandResult { stdout: file, stderr: marked_report(3) + marked_report(6) }
+    expect run_command("log", input: ":score").stderr == ""
+  })
+}
