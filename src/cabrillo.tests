@@ -102,6 +102,7 @@ test "a fixed station hands in each of the contest's bands" with scenarios {
 
 const contest_line = "2027-01-16T19:00:00Z :contest K2ROV/R JAN\n"
 const contact_line = "2027-01-16T19:02:11Z K1ABC 144 FN31 FN42\n"
+const unfinished_report = "the log's last line is unfinished, and doesn't count\n"
 const one_contact_file = """
   START-OF-LOG: 3.0
   CONTEST: ARRL-VHF-JAN
@@ -131,14 +132,8 @@ test "times are ordered by their fractions too, and are never rounded up" with s
 
 test "it reads no entries, and leaves the log as it is, however that begins or ends"
     with scenarios {
-  (ending, report) = each(
-    ("", ""),
-    ("\r\n", ""),
-    (
-      "\n2027-01-16T19:03:00Z :contest K2ROV JU",
-      "the log's last line is unfinished, and doesn't count\n",
-    ),
-  )
+  (ending, report) =
+    each(("", ""), ("\r\n", ""), ("\n2027-01-16T19:03:00Z :contest K2ROV JU", unfinished_report))
   log = "{each("", "\u{feff}")}{contest_line}{contact_line.trim()}{ending}"
   with_log(log, () => {
     expect run_command("--cabrillo log", input: ":mode CW\nW2XYZ 50 FN20\n")
@@ -298,5 +293,48 @@ test "each marked line is reported, and the rest are handed in" with scenarios {
     expect run_command("--cabrillo log")
       == CommandResult { stdout: file, stderr: marked_report(3) + marked_report(6) }
     expect run_command("log", input: ":score").stderr == ""
+  })
+}
+
+// How many bytes are missing from the end of a contact's line.
+type Lost = Int where 0 <= it <= 40
+type Scrap = blank | whole | marked(lost: Lost)
+
+table LineEnd | text: Str {
+  lf          | "\n"
+  cr_lf       | "\r\n"
+  spaces      | " \t\n"
+}
+
+test "each line of the log is blank, handed in or reported" (
+  lines: List<(Scrap, LineEnd)>,
+  last: Scrap,
+  last_lost: Lost,
+) with scenarios {
+  whole = contact_line.trim()
+  scraps = lines.map(line => line.0) + [last]
+  var log = "{each("", "\u{feff}")}{contest_line}", handed_in = 0, reports = ""
+  for index, scrap in scraps {
+    is_last = index == lines.size
+    match scrap {
+      :blank => {}
+      :whole => {
+        kept = whole[..whole.size - if is_last { last_lost } else { 0 }]
+        log.add(kept)
+        if kept == whole { handed_in += 1 } else if kept != "" { reports.add(unfinished_report) }
+      }
+      :marked(lost) => {
+        log.add("{whole[..whole.size - lost]} #unfinished")
+        reports.add(marked_report(index + 2))
+        if is_last { reports.add(unfinished_report) }
+      }
+    }
+
+    if not is_last { log.add(lines[index].1.text) }
+  }
+
+  with_log(log, () => {
+    ran = run_command("--cabrillo log")
+    expect (ran.exit_code, ran.stdout.count("QSO:"), ran.stderr) == (0, handed_in, reports)
   })
 }
