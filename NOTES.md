@@ -19,6 +19,7 @@
 12. A contact typed without its band is logged, scored and handed in exactly as if I had typed the band.
 13. No contact is logged on a band that I haven't typed in this run. A line that I recall and enter counts as typed.
 14. If a contact that this run logged goes from the log, I'm told, and never while it's still there.
+15. `--cabrillo` reports every marked or unfinished line that it leaves out.
 
 ## Other rules
 - Case is ignored in calls, bands, grids, contests and modes, and they're logged in capitals.
@@ -47,7 +48,7 @@
 - Those reports wait while the log is missing, damaged or can't be read, so a run that ends then gives none. Nor does one that's killed, or that a signal ends while it has no line editor. A run that has logged a contact waits for another logger's write before it ends.
 - While the log is missing, `:grid`, `:help` and `:quit` still work. Any file that then gets its name is the log, and is read afresh. A log that's emptied or replaced counts as edited.
 - The logger only appends. It never replaces the log, or removes a saved line.
-- A last line that can't be read and has no line break is taken for one that a crash cut short, even if it was typed by hand or the file isn't a log. It doesn't count, is reported, and is marked `#unfinished` when the next line is added. A marked line is skipped without a report, so take the mark off if you mend it.
+- A last line that can't be read and has no line break is taken for one that a crash cut short, even if it was typed by hand or the file isn't a log. It doesn't count, is reported, and is marked `#unfinished` when the next line is added. A marked line is skipped, and only `--cabrillo` reports it, so take the mark off if you mend it.
 - Zero bytes at the end of a whole line, which a power cut can leave, are ignored. So is a byte-order mark at the start of the log.
 - Any other line of the log that can't be read is reported by its number, and nothing is logged until it's mended. That includes a line that a power cut left zeros in.
 - At a terminal, a line that's refused, or that couldn't be saved, stays in the editor, and clears nothing.
@@ -55,5 +56,5 @@
 - From a pipe, any refused line also clears the current band, until the next contact that's logged in full.
 - The exit code is 2 if the log can't be read at the start, or if it's missing or can't be read or written while entries come from a pipe.
 - QSO lines are in order of their logged time, to the nanosecond, with ties in the log's order. They have the UTC minute, never rounded up. A leap second that's typed by hand, 23:59:60, is read as the second after it.
-- `--cabrillo` reads no entries, and never creates or changes the log. It waits for a logger that's in the middle of a write. An unfinished last line is left out, and is reported on standard error.
+- `--cabrillo` reads no entries, and never creates or changes the log. It waits for a logger that's in the middle of a write. It reports each marked line by its number on standard error, and then an unfinished last line, even if the log has no contest. A marked last line with no line break gets both reports.
 - `--cabrillo` exits with 1 if the log has no contest, and with 2 if the log is missing, damaged or can't be read. It then prints none of the file. It also exits with 2 if its output can't be written.

@@ -99,7 +99,7 @@ Type any paper contacts into the log, with their own times. A contact's mode is 
     QSO: 1.2G CW 2027-01-16 2015 K2ROV/R FN32 K1ABC FN42
     END-OF-LOG:
 
-**You add the other headers, such as your power and address,** above the QSO lines, before you send it. The QSO lines are in order of time, and include duplicates. The exit code is 1 if the log has no contest, and 2 if it's missing or damaged, or if the output can't be written.
+**You add the other headers, such as your power and address,** above the QSO lines, before you send it. The QSO lines are in order of time, and include duplicates. A line that a crash cut short, or that's marked `#unfinished`, is left out, and is reported on standard error. The exit code is 1 if the log has no contest, and 2 if it's missing or damaged, or if the output can't be written.
 
 ## What's proved
 **What you type**
@@ -136,6 +136,7 @@ Type any paper contacts into the log, with their own times. A contact's mode is 
 - The file has one QSO line for each of the log's contacts on the contest's bands, and no other. They're in order of time, with ties in the log's order, and each has the mode of the nearest `:mode` line above it, else PH.
 - The claimed score is the one that `:score` shows for that log, and is what those QSOs come to when they're scored afresh.
 - Those two rules cover what's chosen for the file. That the right calls, band, grids, mode, time and score are then written on each line is only tested.
+- Each line that's skipped as the log is read is blank, or is noted as marked or unfinished. That `--cabrillo` then reports those is only tested.
 - `--cabrillo` only reads and locks the log. Its standard output is just that file, and is empty unless the log has a contest and no damaged line.
 
 **Where the proofs stop**

@@ -36,7 +36,9 @@ pub fn text_of(file: [u8]) -> [u8] {
 // whole one.
 pub type Ending = line_break | whole_record | unfinished_line
 
-pub data Contents { records: List<Record>, sheet: Sheet, ending: Ending }
+// `marked` has the numbers of the lines that were skipped and have the mark.
+pub data Contents { records: List<Record>, sheet: Sheet, ending: Ending, marked: List<Int> }
+
 pub data DamagedLine { number: Int }
 
 pub DamagedLine is Shown {
@@ -137,12 +139,25 @@ pub fn read(log: [u8]) -> Contents {
     log.parts('\n').find_where(line => is_damaged(line)) == number - 1
   }
 
-  var records = List<Record>(), ending = Ending.line_break
+  // No line is skipped without a trace, unless it's blank.
+  claim if succeeds {
+    every i, line in log.parts('\n') {
+      is_blank(line)
+        or is_record(line)
+        or result.marked.has(i + 1)
+        or (i == log.parts('\n').size - 1 and result.ending is :unfinished_line)
+    }
+  }
+
+  var records = List<Record>(), ending = Ending.line_break, marked = List<Int>()
   lines = log.split('\n').list()
   for index, line in lines {
     invariant state_all(log.parts('\n')[..index], records)
     invariant every i in 0..min(index, lines.size - 1) { not is_damaged(lines[i]) }
     invariant ending == if index == lines.size { ending_of(log) } else { :line_break }
+    invariant every i in 0..min(index, lines.size - 1) {
+      is_blank(lines[i]) or is_record(lines[i]) or marked.has(i + 1)
+    }
 
     proof next_line(log.parts('\n'), index, records)
     if line.trim().is_empty() { continue }
@@ -151,15 +166,18 @@ pub fn read(log: [u8]) -> Contents {
     if parse_line(line) is some(record) {
       records.push(record)
       if is_last { ending = :whole_record }
+    } else if has_mark(line) {
+      marked.push(index + 1)
+      if is_last { ending = :unfinished_line }
     } else if is_last {
       ending = :unfinished_line
-    } else if not has_mark(line) {
+    } else {
       fail DamagedLine { number: index + 1 }
     }
   }
 
   sheet = Sheet.of(records)
-  Contents { records, sheet, ending }
+  Contents { records, sheet, ending, marked }
 }
 
 // A sheet that's been kept in step with a log has the contest, the mode, the contacts and the score

@@ -148,7 +148,7 @@ fn Logbook.take_turn(edit self, wait: Duration = forever) -> io.Appender {
   if turn.change is not :same {
     file = turn.file.read_all()
     found = log_format.text_of(file)
-    log_format.Contents { records, sheet, ending } = log_format.read(found)
+    log_format.Contents { records, sheet, ending, .. } = log_format.read(found)
     @own.look_for(records)
     (@text, @records) = (proof_only(found), proof_only(records))
     (@sheet, @ending) = (sheet, ending)
@@ -158,7 +158,7 @@ fn Logbook.take_turn(edit self, wait: Duration = forever) -> io.Appender {
   turn
 }
 
-// Returns what the log holds, for a run that won't add to it.
+// Returns what the log holds to be handed in, and reports each line that it leaves out.
 pub fn read_once(path: Path) -> log_format.Contents {
   claim if succeeds {
     result.sheet.sums_up(result.records) and any io.read(name, _) returned file {
@@ -168,6 +168,10 @@ pub fn read_once(path: Path) -> log_format.Contents {
 
   file = log_file.read_between_turns(path)
   contents = log_format.read(log_format.text_of(file))
+  for number in contents.marked {
+    Log.line("rover: line {number} is marked #unfinished, and isn't handed in")
+  }
+
   report_if_unfinished(contents.ending)
   contents
 }

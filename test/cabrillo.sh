@@ -10,6 +10,7 @@ awk 'BEGIN {
   split("CW PH FM DG", modes)
   for (n = 0; n < 200000; n++) {
     if (n % 50 == 49) print "2027-01-16T19:00:00Z :mode", modes[1 + int(rand() * 4)]
+    if (n % 50 == 7) print "2027-01-16T19:00:00Z W2XYZ 144 FN31 FN20 #unfinished"
     if (n % 50 == 0) print "2027-01-16T19:00:00Z :contest W1AW JUN"
     printf "2027-01-16T%02d:%02d:%02dZ K%dA %s EM%02d FN%02d\n", rand() * 24, rand() * 60, rand() * 60,
       rand() * 500, bands[1 + int(rand() * 10)], rand() * 5, rand() * 30
@@ -17,11 +18,14 @@ awk 'BEGIN {
 }' > large.log
 echo ":contest K2ROV/R JAN" | "$PROGRAM" large.log > out
 chmod a-w large.log
-"$PROGRAM" --cabrillo large.log > file
+"$PROGRAM" --cabrillo large.log > file 2> errors
+
+awk '/#unfinished/ { print "rover: line " NR " is marked #unfinished, and isn\047t handed in" }' large.log |
+  cmp - errors
 
 awk 'BEGIN { mode = "PH" }
   $2 == ":mode" { mode = $3 }
-  $2 !~ /^:/ && $3 != "20M" && $3 != "4M" {
+  $2 !~ /^:/ && NF == 5 && $3 != "20M" && $3 != "4M" {
     print $1, "QSO:", $3, mode, substr($1, 1, 10), substr($1, 12, 2) substr($1, 15, 2), "K2ROV/R", $4, $2, $5
   }' large.log | LC_ALL=C sort -s -k 1,1 | cut -d ' ' -f 2- > expected
 grep '^QSO:' file | cmp - expected
