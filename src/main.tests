@@ -1332,3 +1332,76 @@ test "a run that a full disk ends still reports what has gone, but not what it c
     expect logger.stderr().contains(report) and logger.stderr().count(gone_report) == 1
   })
 }
+
+const on_144 = ":grid FN31\nW1AW 144 FN31\n"
+const on_144_output = """
+  {greeting}You are in FN31.
+  #1 W1AW 144 FN31 from FN31: new mult. Score 1 (1 point x 1 mult)
+
+  """
+
+fn asks_for_band_after(word: Str) -> Text {
+  "{word} may not be just a call, so type the band too, as in K1ABC 144 FN42"
+}
+
+test "a call that runs into its band is refused, and clears the band but not the grid"
+    with scenarios {
+  input = "{on_144}K1ABC432 FN42\nW2XYZ FN20\nK1ABC 432 FN42\nW2XYZ FN20\nn3aa/r2m fn20\n"
+  output = """
+    #2 K1ABC 432 FN42 from FN31: new mult. Score 4 (2 points x 2 mults)
+    #3 W2XYZ 432 FN20 from FN31: new mult. Score 9 (3 points x 3 mults)
+
+    """
+  errors = """
+    rover: line 3: {asks_for_band_after("K1ABC432")}
+    rover: line 4: {asks_for_band}
+    rover: line 7: {asks_for_band_after("n3aa/r2m")}
+
+    """
+  with_tool(() => {
+    expect run_command("log", input: input)
+      == CommandResult { exit_code: 1, stdout: on_144_output + output, stderr: errors }
+  })
+}
+
+test "a grid isn't taken for the call of a line with no band" with scenarios {
+  output = "#2 W2XYZ 50 FN20 from FN31: new mult. Score 4 (2 points x 2 mults)\n"
+  errors = "rover: line 3: {asks_for_band_after("fn32")}\nrover: line 4: {asks_for_band}\n"
+  with_tool(() => {
+    expect run_command("log", input: "{on_144}fn32 FN20\nW2XYZ FN20\nW2XYZ 50 FN20\n")
+      == CommandResult { exit_code: 1, stdout: on_144_output + output, stderr: errors }
+  })
+}
+
+test "other calls need no band, and any call is logged with its band" with scenarios {
+  input = "{on_144}K2M FN20\nAA4M FN20\n2M0ABC IO85\nS52M 144 JN76\n432MHZ FN20\n"
+  output = """
+    #2 K2M 144 FN20 from FN31: new mult. Score 4 (2 points x 2 mults)
+    #3 AA4M 144 FN20 from FN31: ok. Score 6 (3 points x 2 mults)
+    #4 2M0ABC 144 IO85 from FN31: new mult. Score 12 (4 points x 3 mults)
+    #5 S52M 144 JN76 from FN31: new mult. Score 20 (5 points x 4 mults)
+    #6 432MHZ 144 FN20 from FN31: ok. Score 24 (6 points x 4 mults)
+
+    """
+  with_tool(() => {
+    expect run_command("log", input: input) == CommandResult { stdout: on_144_output + output }
+  })
+}
+
+test "from a pipe, a band's name alone is a lookup that clears the band" with scenarios {
+  input = "{on_144}43\nK1ABC FN42\n432\nW2XYZ FN20\nW2XYZ 432 FN20\n"
+  output = """
+    No earlier call matches.
+    #2 K1ABC 144 FN42 from FN31: new mult. Score 4 (2 points x 2 mults)
+    No earlier call matches.
+    #3 W2XYZ 432 FN20 from FN31: new mult. Score 9 (3 points x 3 mults)
+
+    """
+  with_tool(() => {
+    expect run_command("log", input: input) == CommandResult {
+      exit_code: 1,
+      stdout: on_144_output + output,
+      stderr: "rover: line 6: {asks_for_band}\n",
+    }
+  })
+}
