@@ -7,6 +7,7 @@ import server/scenarios {
   CommandResult, HostProcess, main_host, power_loss, read_file, run_command, start_command, wait,
   write_file,
 }
+import ./contact { Band }
 
 const greeting = """
   0 contacts in the log. Score 0 (0 points x 0 mults)
@@ -1402,6 +1403,22 @@ test "from a pipe, a band's name alone is a lookup that clears the band" with sc
       exit_code: 1,
       stdout: on_144_output + output,
       stderr: "rover: line 6: {asks_for_band}\n",
+    }
+  })
+}
+
+test "if a space in a change of band is missed or is Enter, nothing wrong is logged"
+    with scenarios {
+  (call, band) = (each("K1ABC", "n3aa/r", "2M0ABC"), each(Band.all))
+  (first_gap, second_gap) = each((" ", " "), ("", " "), (" ", ""), ("\n", " "), ("\n", "\n"))
+  name = each([band.label] + band.other_names).lower_ascii()
+  meant = ["{call.upper_ascii()} {band.label} FN31 FN42", "W2XYZ {band.label} FN31 FN20"]
+  with_tool(() => {
+    ran = run_command("log", input: "{on_144}{call}{first_gap}{name}{second_gap}FN42\nW2XYZ FN20")
+    if (first_gap, second_gap) == (" ", " ") {
+      expect ran.exit_code == 0 and logged()[1..] == meant
+    } else {
+      expect ran.exit_code == 1 and logged().size == 1
     }
   })
 }
