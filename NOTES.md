@@ -1,7 +1,6 @@
 # Notes
 
 ## Open questions
-- Should a terminal with no line editor, such as `TERM=dumb`, keep the current band after a refused line? It's read as a pipe is, with no prompt to show the band, so for now the band is cleared there too.
 - If I paste back a contact that was reported as gone, and it goes again, should I be told again? "Tell me once" is taken to mean once each time that it goes, so for now I am.
 
 ## Rules that must always hold
@@ -27,9 +26,10 @@
 - A call has only letters, digits and `/`, with at least one letter and one digit.
 - Two names for one band, such as 144 and 2M, are the same band. A band that README.md doesn't list is refused.
 - A new run starts in the grid that the log's last contact was sent from. A `:grid` with no contact after it isn't remembered.
-- A line of a call and a grid is a contact on the current band, which is that of the last contact that this run logged, whatever its verdict. Commands, lookups, edits to the log, another logger's contacts and a contact that couldn't be saved don't change it. Lines in the log always need their band.
+- A line of a call and a grid is a contact on the current band, which is that of the last contact that this run logged, whatever its verdict. Commands, lookups (but see below for a pipe), edits to the log, another logger's contacts and a contact that couldn't be saved don't change it. Lines in the log always need their band.
 - Each run starts with no current band. Until there's one, a call and a grid are refused with a message that asks for the band, and first for my own grid if there's none. Once there's one, the prompt shows it by the name that receipts use, as in `FN31 50> `.
 - Any other line of two words that isn't a command is refused. So is one whose first word is a band's name, such as `2M FN20`. A call that only starts with one, such as 2M0ABC, is fine.
+- A line of a call and a grid is refused if that call is itself a grid, or is a call followed by any band's name, as in `K1ABC432 FN42` or `K1ABC1.2G FN42`. The message asks for the band, and first for my own grid if there's none. From a pipe, it doesn't stop full contacts. With its band typed, any call is logged.
 - A line with no band is recalled as it was typed, so it's logged on the band that's current then.
 - A duplicate is logged, for no points.
 - With a contest, a contact earns its band's points, and a rover gets a multiplier for each grid from which it logged a contact on the contest's bands. A contact on another band is logged for no point or multiplier, and its verdict is `no points` unless it's a DUPE. The verdict is `new mult` whenever a contact raises the multipliers.
@@ -53,7 +53,8 @@
 - Any other line of the log that can't be read is reported by its number, and nothing is logged until it's mended. That includes a line that a power cut left zeros in.
 - At a terminal, a line that's refused, or that couldn't be saved, stays in the editor, and clears nothing.
 - From a pipe, a refused line is reported and skipped, and the exit code is 1. After a refused `:grid`, contacts are refused until a good one, so that none is logged from the old grid. So they are after what may be a mistyped one, such as `:gird FN32`, `grid FN32` or `;gridFN32`: a refused line that has a digit, unless it begins with a call or is three words with no `:` in front. So `K1ABC,144,FN42` stops them too. A refused `:contest` or `:mode` lists the choices, sets nothing and doesn't stop them.
-- From a pipe, any refused line also clears the current band, until the next contact that's logged in full.
+- From a pipe, any refused line also clears the current band, until the next contact that's logged in full. So does a lookup of a band's name, such as `432`. A name with a point in it, such as `1.2G`, can't be part of a call, so alone it's refused.
+- A terminal with no line editor, such as `TERM=dumb`, has no prompt, and goes by a pipe's rules.
 - The exit code is 2 if the log can't be read at the start, or if it's missing or can't be read or written while entries come from a pipe.
 - QSO lines are in order of their logged time, to the nanosecond, with ties in the log's order. They have the UTC minute, never rounded up. A leap second that's typed by hand, 23:59:60, is read as the second after it.
 - `--cabrillo` reads no entries, and never creates or changes the log. It waits for a logger that's in the middle of a write. It reports each marked line by its number on standard error, and then an unfinished last line, even if the log has no contest. A marked last line with no line break gets both reports.

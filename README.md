@@ -34,7 +34,9 @@ The log is created if it's missing at the start, and carried on if it isn't.
 | Tab | complete a call from its beginning, or from any part of it |
 | Up, Ctrl-R, Right | recall an earlier line, search for one, or accept the dimmed suggestion |
 
-Your current band is that of the last contact that this run logged, and the prompt shows it. Each run starts with none, so type the band for its first contact. From a pipe, any refused line clears it too, since that line may have named a new one.
+Your current band is that of the last contact that this run logged, and the prompt shows it. Each run starts with none, so type the band for its first contact. From a pipe, any refused line clears it too, since that line may have named a new one, and so does a band's name alone, which is only looked up.
+
+To catch a slip, `CALL GRID` is refused if the call is itself a grid, as in `FN32 FN20`, or is a call followed by a band's name, as in `K1ABC432 FN42`. A real call like that is logged once you type its band, as in `S52M 144 JN76`. Other slips, such as `432MHZ FN20`, are taken for calls.
 
 The line turns **yellow and underlined** once you've typed a call that you've worked from this grid, and stays so while typing on could make it a duplicate. It turns **red** when the whole line is a duplicate.
 
@@ -103,7 +105,7 @@ Type any paper contacts into the log, with their own times. A contact's mode is 
 
 ## What's proved
 **What you type**
-- A line is taken as a contact exactly when you have a grid of your own, and the line is `CALL BAND GRID` or `CALL GRID`. The short form also needs a current band, and a call that isn't a band's name. The contact is the one that you typed, sent from your grid.
+- A line is taken as a contact exactly when you have a grid of your own, and the line is `CALL BAND GRID` or `CALL GRID`. The short form also needs a current band, and a call that isn't a band's name, a grid, or a call followed by a band's name. The contact is the one that you typed, sent from your grid.
 - A grid is accepted exactly when it's two letters from A to R, in either case, followed by two digits. A call is accepted exactly when it has only letters, digits and `/`, with a letter and a digit. No name means two bands.
 - A line is a partial call exactly when it's one word of nothing but the letters A to Z in either case, digits, `/` and `?`.
 - `:grid` is accepted exactly when a grid follows it, `:contest` when a call and a contest's name do, and `:mode` when a mode's name does.
@@ -112,7 +114,7 @@ Type any paper contacts into the log, with their own times. A contact's mode is 
 
 **Your grid and band**
 - Your grid starts as the one that the log's last contact was sent from. `:grid` sets it, and no other accepted line changes it.
-- A run starts with no current band. A contact that's logged sets it, and no other accepted line changes it, nor does a contact that couldn't be saved.
+- A run starts with no current band. A contact that's logged sets it. Carrying out any other entry doesn't change it, nor does a contact that couldn't be saved. When a pipe clears it is only tested.
 - A contact with no band is logged, scored and handed in just as if you had typed the band. That the band filled in is your current one, and not an earlier one of this run, is only tested.
 - No contact is logged on a band unless a line that this run accepted had that band. A line from an earlier run counts once you enter it, whether you recalled it or took the dimmed suggestion.
 
@@ -155,7 +157,7 @@ Type any paper contacts into the log, with their own times. A contact's mode is 
 - That an unfinished last line is reported, and that the logged time is right.
 - Which names the bands, contests and modes have, the verdicts other than DUPE, completion, the list of matches, the history, and the rest of what's printed.
 - Getting a line from the keyboard or a pipe, and drawing its warning in color. From a pipe, which exit code a failure gives, that the program ends with the loop's code, and that contacts are refused after a refused or mistyped `:grid`.
-- That a refused line clears the current band from a pipe, and not at a terminal, and that the prompt shows the band.
+- That a refused line or a band's name alone clears the current band from a pipe, and not at a terminal, and that the prompt shows the band.
 - The whole program against a plain list, through moves, contacts with no band, contests, edits, other runs and power cuts, and the built program's score for 200,000 contacts against a separate count. On that log, its receipts, log lines and Cabrillo file are compared with and without the bands typed.
 
 ## What's checked as it runs

@@ -1,8 +1,8 @@
 // What a line that the operator has typed asks for.
 
 import ./contact {
-  BadField, Band, Contact, Grid, is_band_name, parse_band, parse_call, parse_grid, spells,
-  spells_band,
+  BadField, Band, Call, Contact, Grid, is_band_name, may_be_slip, needs_band, parse_band,
+  parse_call, parse_grid, spells, spells_band,
 }
 import ./contest { Contest, Mode, parse_contest, parse_mode }
 
@@ -23,6 +23,7 @@ pub type Refusal =
   | no_own_grid
   | no_band
   | no_own_grid_or_band
+  | doubtful_call(Text)
   | bad_move
   | bad_contest
   | bad_mode
@@ -35,6 +36,8 @@ pub fn Refusal.message(self) -> Text {
     :no_own_grid => "set your own grid first, as in :grid FN31"
     :no_band => "there's no current band, so type the band too, as in K1ABC 144 FN42"
     :no_own_grid_or_band => "set your own grid first, as in :grid FN31, and then type the band too"
+    :doubtful_call(word) =>
+      "{word} may not be just a call, so type the band too, as in K1ABC 144 FN42"
     :bad_move => ":grid takes two letters from A to R and two digits, as in :grid FN31"
     :bad_contest => ":contest takes your call and JAN, JUN or SEP, as in :contest K2ROV/R JAN"
     :bad_mode => ":mode takes CW, PH, FM or DG, as in :mode CW"
@@ -66,11 +69,11 @@ pub spec fn is_full_line_for(line: [u8], contact: Contact) -> Bool {
 }
 
 // Whether the line is this contact's call and received grid, and nothing else. If it begins with a
-// band's name, it's the call that was left out.
+// band's name or a grid, it's the call that was left out.
 pub spec fn is_short_line_for(line: [u8], contact: Contact) -> Bool {
   line.word_list() is [call, grid]
     and spells(call, contact.call)
-    and not is_band_name(contact.call)
+    and not needs_band(contact.call)
     and spells(grid, contact.received)
 }
 
@@ -160,7 +163,11 @@ pub fn parse(line: Str, own_grid: Grid?, current_band: Band?) -> Entry {
 
   words = line.words().list()
   first = words.first() else return :blank
-  if first.starts_with(":") { return parse_command(first, words[1..]) }
+  if first.starts_with(":") {
+    prove every call: Call { not spells(first, call) }
+    return parse_command(first, words[1..])
+  }
+
   if words.size == 1 and could_be_in_call(first) { return :search(first) }
   if words is [call, grid] {
     return :contact(parse_short(call, grid, own_grid, current_band))
@@ -192,15 +199,21 @@ pub proof fn band_can_be_left_out(short: Str, full: Str, own_grid: Grid, band: B
     parse(full, own_grid, other) returns :contact(same) and same == contact
   }
 
-  claim if parse(full, own_grid, other) returns :contact(contact)
-      and not is_band_name(contact.call) {
+  claim if parse(full, own_grid, other) returns :contact(contact) and not needs_band(contact.call) {
     parse(short, own_grid, band) returns :contact(same) and same == contact
   }
 }
 
 fn parse_short(first: Str, second: Str, own_grid: Grid?, current_band: Band?) -> Contact {
   // Other words may be a mistyped move, such as `grid FN32`, so they aren't refused as bad fields.
-  (call, received) = (parse_call(first), parse_grid(second)) catch _ { fail Refusal.not_a_contact }
+  received = parse_grid(second) catch _ { fail Refusal.not_a_contact }
+
+  // This comes before the call is read, which would refuse the point in K1ABC1.2G.
+  if may_be_slip(first.upper_ascii()) {
+    fail if own_grid is none { Refusal.no_own_grid_or_band } else { Refusal.doubtful_call(first) }
+  }
+
+  call = parse_call(first) catch _ { fail Refusal.not_a_contact }
   if is_band_name(call) { fail Refusal.not_a_contact }
 
   match (own_grid, current_band) {
@@ -220,14 +233,20 @@ fn could_be_in_call(word: Str) -> Bool {
 pub fn Refusal.may_be_move(self, line: Str) -> Bool {
   // The operator has left the old grid, even if the line names no new one.
   claim if self is :bad_move { result }
-  claim if self is :bad_contest | :bad_mode { not result }
+  claim if self is :bad_contest | :bad_mode | :doubtful_call(_) { not result }
 
   match self {
     :bad_move => true
     :unknown_command | :not_a_contact => {
       line.bytes.any(c => c.is_digit()) and not begins_with_call(line)
     }
-    :field(_) | :no_own_grid | :no_band | :no_own_grid_or_band | :bad_contest | :bad_mode => false
+    :field(_)
+      | :no_own_grid
+      | :no_band
+      | :no_own_grid_or_band
+      | :doubtful_call(_)
+      | :bad_contest
+      | :bad_mode => false
   }
 }
 

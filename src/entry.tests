@@ -72,3 +72,21 @@ test "a call may start with a band's name" {
   call = each("2M0ABC", "4M1X", "6M0W")
   expect parse("{call} IO85", "FN31", :mhz50) == parse("{call} 50 IO85", "FN31", none)
 }
+
+test "a grid, or a call that runs into a band's name, needs its band, and isn't taken for a move" {
+  band = each(Band.all)
+  for word in ([band.label] + band.other_names).map(name => "k1{name}") + ["AA00", "rr99"] {
+    line = "{word} FN42"
+    for current_band in [none, some(Band.mhz50)] {
+      expect parse(line, "FN31", current_band) fails :doubtful_call(_)
+    }
+
+    expect parse(line, none, none) fails :no_own_grid_or_band
+    expect not Refusal.doubtful_call(word).may_be_move(line)
+  }
+}
+
+test "a call that only looks a little like those needs no band" {
+  call = each("K2M", "AA4M", "SN32", "FN321", "K1ABC43", "K1ABC432/R", "432MHZ")
+  expect parse("{call} FN42", "FN31", :mhz50) == parse("{call} 50 FN42", "FN31", none)
+}

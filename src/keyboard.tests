@@ -165,8 +165,8 @@ test "a terminal with no line editing still logs whole lines" with scenarios {
     press(logger, "K1ABC 144 FN42\r", "DUPE")
     press(logger, "W1AW FN31\r", "#5 W1AW 144 FN31")
 
-    // With no prompt to show the band, a refused line clears it, as from a pipe.
-    press(logger, "N3DEF 432 FN4\rN3DEF FN43\r", "type the band too")
+    // With no prompt to show the band, a refused line or a band's name clears it, as from a pipe.
+    press(logger, "{each("N3DEF 432 FN4", "432")}\rN3DEF FN43\r", "type the band too")
   })
 }
 
@@ -317,12 +317,23 @@ test "the prompt shows the current band, and a call and a grid are logged on it"
 
 test "at a terminal, a line that's refused or dropped leaves the current band alone"
     with scenarios {
-  (line, reason) =
-    each(("N3DEF 432 FN4", "isn't a grid"), ("2M FN20", "type a call"), (":gird FN32", "commands"))
+  (line, reason) = each(
+    ("N3DEF 432 FN4", "isn't a grid"),
+    ("2M FN20", "type a call"),
+    ("N3DEF432 FN43", "type the band too"),
+    (":gird FN32", "commands"),
+  )
   with_logger(logger => {
     press(logger, "N3DEF 2m FN43\r", "FN31 144>")
     press(logger, "{line}\r", reason)
     press(logger, "{each(control_u, control_c)}W1AW FN31\r", "#5 W1AW 144 FN31 from FN31")
+  })
+}
+
+test "at a terminal, a lookup of a band's name leaves the current band alone" with scenarios {
+  with_logger(logger => {
+    press(logger, "N3DEF 2m FN43\r", "FN31 144>")
+    press(logger, "432\r", "No earlier call matches.\nFN31 144>")
   })
 }
 

@@ -3,6 +3,7 @@ import io
 import system
 import terminal
 import ./cabrillo
+import ./contact { is_band_name }
 import ./entry
 import ./keyboard
 import ./log_file { LogFile }
@@ -69,6 +70,9 @@ fn run_plain_lines(edit session: Session) -> u8 {
       exit_code = io.report(1, "rover: line {number}: {system.unquoted_line(refusal.message())}")
       continue
     }
+
+    // It's only looked up, but may have been meant as a change of band.
+    if typed is :search(heard) and is_band_name(heard) { session.forget_band() }
 
     if not session.run(typed) { break }
   }

@@ -1141,9 +1141,8 @@ test "from a pipe, each kind of refused line clears the current band" with scena
   })
 }
 
-test "a duplicate sets the current band, and a lookup doesn't, even of a band's name"
-    with scenarios {
-  input = ":grid FN31\nK1ABC 50 FN42\nK1ABC 144 FN42\nK1ABC 6M FN42\n432\nK1A\n:help\nK1ABC FN42"
+test "a duplicate sets the current band, and a lookup doesn't" with scenarios {
+  input = ":grid FN31\nK1ABC 50 FN42\nK1ABC 144 FN42\nK1ABC 6M FN42\n43\nK1A\n:help\nK1ABC FN42"
   with_tool(() => {
     ran = run_command("log", input: input)
     expect ran.exit_code == 0

@@ -79,8 +79,9 @@ test "a line with no band isn't flagged if its grid is new, or Enter would refus
   expect for_line(line, "FN31", :mhz144, sheet_with(rover)) == :clear
 }
 
-test "a call that's also a band's name is only flagged with its band" {
-  sheet = sheet_with(Contact { ..rover, call: "2M" })
-  expect for_line("2M FN42", "FN31", :mhz144, sheet) == :clear
-  expect for_line("2M 144 FN42", "FN31", :mhz144, sheet) == :certain
+test "a call that needs its band is only flagged with it" {
+  call: Call = each("2M", "S52M", "FN32")
+  sheet = sheet_with(Contact { ..rover, call })
+  expect for_line("{call} FN42", "FN31", :mhz144, sheet) == :clear
+  expect for_line("{call} 144 FN42", "FN31", :mhz144, sheet) == :certain
 }
