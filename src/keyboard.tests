@@ -18,6 +18,7 @@ const backspace = "\u{7f}"
 const control_c = "\u{3}"
 const control_d = "\u{4}"
 const control_r = "\u{12}"
+const control_s = "\u{13}"
 const control_u = "\u{15}"
 
 fn with_logger(scene: fn(HostProcess)) {
@@ -414,5 +415,14 @@ test "reports wait for a log that's missing or damaged, and come in the order lo
 
     write_file("log", earlier_contacts)
     press(logger, "\r", "{first}\n{second}\n3 contacts in the log.")
+  })
+}
+
+test "a duplicate that a search finds is red before the Enter that logs it" with scenarios {
+  with_logger(logger => {
+    press(logger, "{each(control_r, control_s)}K1ABC", "FN31> K1ABC 144 FN42")
+    press_for_style(logger, "\r", "K1ABC 144 FN42", certain_dupe)
+    expect read_file("log") == earlier_contacts
+    press(logger, "\r", "#4 K1ABC 144 FN42 from FN31: DUPE")
   })
 }
