@@ -19,6 +19,7 @@
 13. No contact is logged on a band that I haven't typed in this run. A line that I recall and enter counts as typed.
 14. If a contact that this run logged goes from the log, I'm told, and never while it's still there.
 15. `--cabrillo` reports every marked or unfinished line that it leaves out.
+16. A duplicate is highlighted, however it reached the prompt. If a search found it, that's once the search ends, and before the Enter that logs it.
 
 ## Other rules
 - Case is ignored in calls, bands, grids, contests and modes, and they're logged in capitals.
@@ -37,6 +38,7 @@
 - `:contest` and `:mode` need no grid. Each adds a line, even if it changes nothing, and is saved or fails as a contact does. Those lines aren't counted or numbered as contacts.
 - A run starts by printing the log's contest and then its last mode, if it has them. It syncs such a log first, and exits with 2 if that fails. They aren't printed again if someone else changes them during the run.
 - Neither highlight shows until the whole call is typed. A line with no band is highlighted by the current band.
+- Neither highlight shows during a Ctrl-R or Ctrl-S search. Enter on a duplicate there only ends the search, and the next Enter logs it. Any other line that a search finds takes one Enter.
 - A rover that returns to an earlier grid is a duplicate there.
 - A line of one word that doesn't begin with `:` is a partial call only if it has nothing but the letters A to Z in either case, digits, `/` and `?`. Any other is refused.
 - A partial call lists its ten best matches, and says how many more there are. Calls that have what was heard unbroken, apart from where there's a `?`, come first.

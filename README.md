@@ -38,7 +38,7 @@ Your current band is that of the last contact that this run logged, and the prom
 
 To catch a slip, `CALL GRID` is refused if the call is itself a grid, as in `FN32 FN20`, or is a call followed by a band's name, as in `K1ABC432 FN42`. A real call like that is logged once you type its band, as in `S52M 144 JN76`. Other slips, such as `432MHZ FN20`, are taken for calls.
 
-The line turns **yellow and underlined** once you've typed a call that you've worked from this grid, and stays so while typing on could make it a duplicate. It turns **red** when the whole line is a duplicate.
+The line turns **yellow and underlined** once you've typed a call that you've worked from this grid, and stays so while typing on could make it a duplicate. It turns **red** when the whole line is a duplicate. If a Ctrl-R or Ctrl-S search finds a duplicate, Enter only ends the search and turns the line red, and a second Enter logs it.
 
 The bands are 160M, 80M, 60M, 40M, 30M, 20M, 17M, 15M, 12M, 10M, 50, 4M, 144, 222, 432, 902, 1.2G, 2.3G, 3.4G, 5.7G, 10G, 24G, 47G, 75G, 122G, 134G, 241G and LIGHT. Other usual names work too, such as 2M, 70CM and 1296.
 
@@ -121,7 +121,7 @@ Type any paper contacts into the log, with their own times. A contact's mode is 
 **Duplicates and the score**
 - A contact is reported as a DUPE exactly when an earlier one in the log has the same call, band, sent grid and received grid. So a station is workable when either of you is in a new grid.
 - The score that's printed for a contact, `:contest` or `:score` equals a recount of the whole log, by the rules above. A duplicate, or a contact on a band outside the contest, leaves it alone. Any other contact raises it.
-- Once you've typed a call, the line is due a warning exactly when it's a duplicate or typing on could make it one. Red is chosen exactly when it's a duplicate as it stands, so never for a line that Enter refuses. Showing the warning is only tested, and none shows during a Ctrl-R search.
+- Once you've typed a call, the line is due a warning exactly when it's a duplicate or typing on could make it one. Red is chosen exactly when it's a duplicate as it stands, so never for a line that Enter refuses. Showing the warning is only tested, and so is that Enter doesn't log a duplicate during a search, where none shows.
 
 **The log**
 - The logger goes by just the contacts in the log, in order, and by its last contest and mode, as a fresh reading would.

@@ -1,6 +1,6 @@
 // Reads entries at a terminal, with a line editor.
 
-import screen_io
+import screen_io { ScreenIo }
 import terminal
 import extra/prompt
 import extra/term_ui { Completions, Validation }
@@ -47,14 +47,38 @@ fn read_line(edit input: prompt.Input, edit session: Session) -> prompt.LineResu
   (own_grid, current_band) = (session.own_grid, session.current_band)
   on_band = if current_band is some(band) { " {band.label}" } else { "" }
   input.label = [tui.Run { text: "{own_grid else ""}{on_band}> ", style: tui.Style { bold: true } }]
-  with Hints = edit session {
-    terminal.prompt(io => with screen_io.ScreenIo = io {
-      input.read(
-        complete: before => complete(before),
-        validate: (before, after) => validate("{before}{after}", own_grid, current_band),
-        highlight: (before, after) => highlight("{before}{after}"),
-      )
+  with Hints = edit session, Highlight = HighlightState {} {
+    terminal.prompt(io => with ScreenIo = io {
+      with ScreenIo = KeyWatcher {} {
+        input.read(
+          complete: before => complete(before),
+          validate: (before, after) => validate("{before}{after}", own_grid, current_band),
+          highlight: (before, after) => highlight("{before}{after}"),
+        )
+      }
     })
+  }
+}
+
+// The editor asks for the highlight as it takes each key, and so before it validates a line at
+// Enter. But in a search of the history it shows none, and not asking is its only sign of that.
+shared port Highlight = HighlightState { set_shown, is_shown }
+
+type HighlightState { was_asked_for: Bool = false }
+
+fn HighlightState.set_shown(edit self, is_shown: Bool) { @was_asked_for = is_shown }
+fn HighlightState.is_shown(self) -> Bool { @was_asked_for }
+
+// Passes on each key, and takes the highlight to be hidden until the editor asks for it again.
+type KeyWatcher {}
+
+KeyWatcher is ScreenIo {
+  forward size, palette, is_full_screen, hold, release, draw, write, wait_for_resize, suspend
+
+  fn read(self, max_bytes: Size) -> ScreenIo.read {
+    keys = ScreenIo.read(max_bytes)
+    Highlight.set_shown(false)
+    keys
   }
 }
 
@@ -69,6 +93,12 @@ fn complete(before_cursor: Str) -> Completions {
 
 fn validate(line: Str, own_grid: Grid?, current_band: Band?) -> Validation {
   _ = entry.parse(line, own_grid, current_band) catch refusal { return :invalid(refusal.message()) }
+
+  // Refusing the line ends the search, and leaves it highlighted for the next Enter.
+  if not Highlight.is_shown() and Hints.warning(line) == :ok(:certain) {
+    return :invalid("that's a duplicate: Enter logs it")
+  }
+
   :valid
 }
 
@@ -77,6 +107,7 @@ const possible_dupe = tui.Style { color: :yellow, underline: true }
 const certain_dupe = tui.Style { color: :red, bold: true, reverse: true }
 
 fn highlight(line: Str) -> List<tui.StyledRange> {
+  Highlight.set_shown(true)
   :ok(warning) = Hints.warning(line) else return []  // The logger is being stopped.
   style = match warning {
     :clear => return []
