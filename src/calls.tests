@@ -87,3 +87,11 @@ test "whatever part of a call was heard, only calls that fit it as well come fir
 
   expect likely_matches(log, call)[0] == call
 }
+
+test "the call that fits around a ? is listed and completed ahead of those that don't" {
+  log = log_of("WA1AA AA0HA AA1HA AA2HA AA3HA AA4HA AA5HA AA6HA AA7HA AA8HA AA9HA")
+  calls = "WA1AA AA9HA AA8HA AA7HA AA6HA AA5HA AA4HA AA3HA AA2HA AA1HA".words().list()
+  expect listing(log, "FN31", "A?AA")
+    == calls.map(call => "  {call}      worked on 144 FN42") + ["  and 1 more"]
+  expect completions(log, "a?aa")[0] == "WA1AA"
+}
