@@ -95,3 +95,29 @@ test "the call that fits around a ? is listed and completed ahead of those that 
     == calls.map(call => "  {call}      worked on 144 FN42") + ["  and 1 more"]
   expect completions(log, "a?aa")[0] == "WA1AA"
 }
+
+// Tries every way in which each ? could stand for some of the call, and the rest for itself.
+fn is_spelled_by(call: Str, pattern: Str) -> Bool {
+  if pattern.is_empty() { return call.is_empty() }
+  if pattern[0] != '?' {
+    return call.starts_with(pattern[..1]) and is_spelled_by(call[1..], pattern[1..])
+  }
+
+  is_spelled_by(call, pattern[1..]) or (not call.is_empty() and is_spelled_by(call[1..], pattern))
+}
+
+test "whatever was heard, each call that fits is listed, and ahead of all that don't" {
+  var calls = List<Text>()
+  for prefix in ["A", "B", "AA", "AB", "BA", "BB"] {
+    for suffix in ["A", "B", "AA", "AB", "BA", "BB", "ABA", "BAA"] {
+      calls.push("{prefix}1{suffix}")
+    }
+  }
+
+  var heard = ""
+  for _ in 0..each(1..=5) { heard.add(each("A", "B", "1", "?")) }
+
+  fitting = calls.filter(call => is_spelled_by(call, "?{heard}?"))
+  matches = likely_matches(log_of(calls.join(" ")), heard)
+  expect matches.first_items(fitting.size).sorted() == fitting.sorted()
+}
