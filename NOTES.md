@@ -41,7 +41,7 @@
 - Neither highlight shows during a Ctrl-R or Ctrl-S search. Enter on a duplicate there only ends the search, and the next Enter logs it. Any other line that a search finds takes one Enter.
 - A rover that returns to an earlier grid is a duplicate there.
 - A line of one word that doesn't begin with `:` is a partial call only if it has nothing but the letters A to Z in either case, digits, `/` and `?`. Any other is refused.
-- A partial call lists its ten best matches, and says how many more there are. Calls that have what was heard unbroken, apart from where there's a `?`, come first.
+- A partial call lists its ten best matches, and says how many more there are. Calls come first that have each piece between the `?`s unbroken, in the order heard, with no overlap. A `?` stands for any number of characters, or none. Next come those that have each piece somewhere, and then the rest. Tab follows that order.
 - The dimmed suggestion needs the same case as the earlier line, and those from earlier runs are in capitals. Tab takes either case.
 - Times in the log are UTC, and play no part in duplicates or the score. Nor are they checked against the contest's dates.
 - Changes that others make to the log are picked up at the next key, or from a pipe at the next contact, partial call, `:contest`, `:mode` or `:score`. While the log is damaged or missing, or another logger is writing to it, the highlight and completion go by the last good reading. An edit that keeps the log's size can be missed if it comes within one tick of the disk's clock after a contact, which is up to two seconds on a FAT card.

@@ -150,6 +150,7 @@ Type any paper contacts into the log, with their own times. A contact's mode is 
 ## What's only tested
 - That edits, including one that keeps the log's size, and a second logger's contacts are noticed, even in the middle of a line.
 - The reports of contacts that have gone, against a plain account, as lines are deleted, corrected, repeated, respelled, reordered, written over and pasted back.
+- That the calls that fit a lookup come first, against a plain wildcard match.
 - That the contacts reported as logged survive kills, power cuts and a failing disk, in simulation. They're tried in pairs, and all three together. With all three, the only contacts excused are those logged after a line whose sync failed and that was never taken back (rule 6 in NOTES.md). A power cut that keeps only the end of a line leaves a damaged line, which you have to delete.
 - That a contest or a mode that was reported, or that a run started with, survives a power cut, and that runs that add them at once lose none.
 - `--cabrillo`'s exit codes, that it waits for a logger's write, and its text, against a plain model and a sponsor's count. The built program's file for 200,000 contacts is checked against sort and awk.

@@ -23,7 +23,22 @@ fn likely_matches(log: [Contact], heard: Str) -> List<Text> {
   // fuzzy's order is made for paths, so by itself it would put K1AB/R behind KA1AB.
   query.best_match_indexes(calls, calls.size)
     .map(index => copy calls[index])
-    .sorted_by(call => not pattern.split('?').all(piece => call.contains(piece)))
+    .sorted_by(call => (not fits(call, pattern), not has_each_piece(call, pattern)))
+}
+
+// Whether the call has each piece between the ?s unbroken, in order and with no overlap.
+fn fits(call: Str, pattern: Str) -> Bool {
+  var rest = call
+  for piece in pattern.split('?') {
+    at = rest.find_bytes(piece) else return false
+    rest = rest[at + piece.size..]
+  }
+
+  true
+}
+
+fn has_each_piece(call: Str, pattern: Str) -> Bool {
+  pattern.split('?').all(piece => call.contains(piece))
 }
 
 // Returns the calls that begin with what's typed, or the likely matches if there are none.

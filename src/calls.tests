@@ -121,3 +121,7 @@ test "whatever was heard, each call that fits is listed, and ahead of all that d
   matches = likely_matches(log_of(calls.join(" ")), heard)
   expect matches.first_items(fitting.size).sorted() == fitting.sorted()
 }
+
+test "of the calls that don't fit, those that have each piece come first" {
+  expect likely_matches(log_of("AA1HA A1A/A WA1AA"), "A?AA") == ["WA1AA", "AA1HA", "A1A/A"]
+}
