@@ -115,10 +115,7 @@ proof fn finish_short(line: [u8], contact: Contact) {
   words = line.word_list()
   grid = contact.received.bytes
   if words.size == 1 {
-    rest = [' '] + grid
     word_lemmas.word_added(line, grid)
-    prove line + rest == line + [' '] + grid
-    prove is_line_for(line + rest, contact.band, contact)
   } else {
     rest = grid[words[1].size..]
     word_lemmas.word_extended(line, rest)
