@@ -121,7 +121,7 @@ Type any paper contacts into the log, with their own times. A contact's mode is 
 **Duplicates and the score**
 - A contact is reported as a DUPE exactly when an earlier one in the log has the same call, band, sent grid and received grid. So a station is workable when either of you is in a new grid.
 - The score that's printed for a contact, `:contest` or `:score` equals a recount of the whole log, by the rules above. A duplicate, or a contact on a band outside the contest, leaves it alone. Any other contact raises it.
-- Once you've typed a call, the line is due a warning exactly when it's a duplicate or typing on could make it one. Red is chosen exactly when it's a duplicate as it stands, so never for a line that Enter refuses. Showing the warning is only tested, and so is that Enter doesn't log a duplicate during a search, where none shows.
+- Once you've typed a call, the line is due a warning exactly when it's a duplicate or typing on could make it one. Red is chosen exactly when it's a duplicate as it stands, so never for a line that isn't a contact. Showing the warning is only tested, and so is that Enter doesn't log a duplicate during a search, where none shows.
 
 **The log**
 - The logger goes by just the contacts in the log, in order, and by its last contest and mode, as a fresh reading would.
@@ -129,7 +129,7 @@ Type any paper contacts into the log, with their own times. A contact's mode is 
 - A contact, contest or mode that's added reads back after all the earlier lines, however the log ended.
 - A contact, `:contest` or `:mode` is only confirmed once it has been written and synced to the disk. A log that has a contest or a mode is also synced as a run starts.
 - `:score` and a partial call are only answered once the file has been checked for changes.
-- A contact that the logger is keeping track of is taken to have gone exactly when the log, as last read, has no line left for it, with each line standing for one contact. The check for those comes before each receipt, score and lookup. That it keeps track of each contact of this run, prints each report, and checks again as you leave is only tested.
+- A contact of this run counts as gone exactly when the log, as last read, has no line left for it, with each line standing for one contact. Those are checked for before the answer to each contact, partial call, `:contest`, `:mode` and `:score`. Remembering each contact that's logged, printing the reports and checking again as you leave are only tested.
 - After the start, the logger checks that the log is still there before each use, and again after waiting for another program. If the log goes just after that check, an empty file can still be left, as described above.
 - Apart from creating the log, the program only reads it, locks it, adds to it, syncs it, and takes back an addition whose sync failed.
 - Only a contact, `:contest` or `:mode` that you enter adds to the log, and once each time that it's carried out. That each line is carried out just once is only tested.
@@ -149,7 +149,7 @@ Type any paper contacts into the log, with their own times. A contact's mode is 
 
 ## What's only tested
 - That edits, including one that keeps the log's size, and a second logger's contacts are noticed, even in the middle of a line.
-- The reports of contacts that have gone, against a plain account, as lines are deleted, corrected, repeated, respelled, reordered, written over and pasted back.
+- The reports of contacts that have gone, against a plain account, as lines are deleted, corrected, repeated, respelled, reordered, written over and pasted back. Other runs and a failing disk cause no false ones.
 - That the calls that fit a lookup come first, against a plain wildcard match.
 - That the contacts reported as logged survive kills, power cuts and a failing disk, in simulation. They're tried in pairs, and all three together. With all three, the only contacts excused are those logged after a line whose sync failed and that was never taken back (rule 6 in NOTES.md). A power cut that keeps only the end of a line leaves a damaged line, which you have to delete.
 - That a contest or a mode that was reported, or that a run started with, survives a power cut, and that runs that add them at once lose none.

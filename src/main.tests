@@ -1321,6 +1321,13 @@ test "nothing is reported as gone while the log is missing or damaged" with scen
   })
 }
 
+test "runs that log at once on a failing disk report nothing as gone" with scenarios {
+  with_tool(() => simulate(except: [:crash, :power_loss], () => {
+    runs = tasks.map_index(2, _ => run_command("log", input: two_entries))
+    expect runs.all(ran => not ran.stderr.contains(gone_report))
+  }))
+}
+
 test "a run that a full disk ends still reports what has gone, but not what it couldn't log"
     with scenarios {
   with_running_logger(first_line, logger => {
