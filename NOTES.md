@@ -1,8 +1,5 @@
 # Notes
 
-## Open questions
-- If I paste back a contact that was reported as gone, and it goes again, should I be told again? "Tell me once" is taken to mean once each time that it goes, so for now I am.
-
 ## Rules that must always hold
 1. A contact is a duplicate exactly when an earlier one has the same call, band, sent grid and received grid.
 2. When either of us enters a new grid square, we can work each other again.
@@ -17,7 +14,7 @@
 11. A contest or mode that I've been told is set survives a power cut, as a contact does, and with rule 6's limit.
 12. A contact typed without its band is logged, scored and handed in exactly as if I had typed the band.
 13. No contact is logged on a band that I haven't typed in this run. A line that I recall and enter counts as typed.
-14. If a contact that this run logged goes from the log, I'm told, and never while it's still there.
+14. If a contact that this run logged goes from the log, I'm told once each time that it goes, and never while it's still there.
 15. `--cabrillo` reports every marked or unfinished line that it leaves out.
 16. A duplicate is highlighted, however it reached the prompt. If a search found it, that's once the search ends, and before the Enter that logs it.
 
