@@ -3,11 +3,7 @@ import io
 import server/scenarios { CommandResult, read_file, run_command, start_command, wait, write_file }
 import ./contact { Band }
 import ./contest { Month }
-import ./main
-
-fn with_log(log: Str, scene: fn()) {
-  scenarios.run(main.main, autostart: false, files: [("log", log)], scene)
-}
+import ./end_to_end/machine { with_machine }
 
 test "QSO lines are in order of time, with the mode above them and the last contest"
     with scenarios {
@@ -40,7 +36,7 @@ test "QSO lines are in order of time, with the mode above them and the last cont
     END-OF-LOG:
 
     """
-  with_log(log, () => {
+  with_machine(log, () => {
     expect run_command("--cabrillo log") == CommandResult { stdout: file }
   })
 }
@@ -95,7 +91,7 @@ test "a fixed station hands in each of the contest's bands" with scenarios {
     END-OF-LOG:
 
     """
-  with_log(log, () => {
+  with_machine(log, () => {
     expect run_command("--cabrillo log") == CommandResult { stdout: file }
   })
 }
@@ -121,7 +117,7 @@ test "times are ordered by their fractions too, and are never rounded up" with s
     1969-12-31T23:59:59.9Z K1A 144 FN31 FN42
     {contest_line}
     """
-  with_log(log, () => {
+  with_machine(log, () => {
     expect run_command("--cabrillo log").stdout.lines()[5..8] == [
       "QSO: 144 PH 1969-12-31 2359 K2ROV/R FN31 K1A FN42",
       "QSO: 144 PH 2027-01-16 2359 K2ROV/R FN31 K2B FN42",
@@ -135,7 +131,7 @@ test "it reads no entries, and leaves the log as it is, however that begins or e
   (ending, report) =
     each(("", ""), ("\r\n", ""), ("\n2027-01-16T19:03:00Z :contest K2ROV JU", unfinished_report))
   log = "{each("", "\u{feff}")}{contest_line}{contact_line.trim()}{ending}"
-  with_log(log, () => {
+  with_machine(log, () => {
     expect run_command("--cabrillo log", input: ":mode CW\nW2XYZ 50 FN20\n")
       == CommandResult { stdout: one_contact_file, stderr: report }
     expect read_file("log") == log
@@ -150,7 +146,7 @@ test "with no contest, or a missing or damaged log, none of the file is printed"
     ("log", "{contest_line}{contact_line}oops\n", 2, "line 3 "),
     ("log", "{contact_line}2027-01-16T19:00:00Z :contest K2ROV FEB\n", 2, "line 2 "),
   )
-  with_log(log, () => {
+  with_machine(log, () => {
     ran = run_command("--cabrillo {name}")
     expect (ran.exit_code, ran.stdout) == (exit_code, "") and ran.stderr.contains(reason)
     expect read_file("log") == log and read_file("none.log") is none
@@ -158,7 +154,7 @@ test "with no contest, or a missing or damaged log, none of the file is printed"
 }
 
 test "output that can't be written is exit code 2" with scenarios {
-  with_log(contest_line + contact_line, () => {
+  with_machine(contest_line + contact_line, () => {
     turn = io.open_appender("log")  // This holds the run back until its output is closed.
     run = start_command("--cabrillo log")
     run.close_output()
@@ -170,7 +166,7 @@ test "output that can't be written is exit code 2" with scenarios {
 test "it waits for a logger's turn, and hands in what has the log's name after that"
     with scenarios {
   is_replaced = each(false, true)
-  with_log(contest_line + contact_line, () => {
+  with_machine(contest_line + contact_line, () => {
     var turn = io.open_appender("log")
     turn.add("2027-01-16T19:03:00Z W2XYZ 50 FN31 FN20\n")
     run = start_command("--cabrillo log")
@@ -256,7 +252,7 @@ test "the file has each contact once, and claims the score of a sponsor and of :
     }
   }
 
-  with_log(log, () => {
+  with_machine(log, () => {
     file = run_command("--cabrillo log").stdout
     score = sponsor_score(file)
     expect file.ends_with("\nCLAIMED-SCORE: {score}\n{expected}END-OF-LOG:\n")
@@ -289,7 +285,7 @@ test "each marked line is reported, and the rest are handed in" with scenarios {
     END-OF-LOG:
 
     """
-  with_log(log, () => {
+  with_machine(log, () => {
     expect run_command("--cabrillo log")
       == CommandResult { stdout: file, stderr: marked_report(3) + marked_report(6) }
     expect run_command("log", input: ":score").stderr == ""
@@ -333,7 +329,7 @@ test "each line of the log is blank, handed in or reported" (
     if not is_last { log.add(lines[index].1.text) }
   }
 
-  with_log(log, () => {
+  with_machine(log, () => {
     ran = run_command("--cabrillo log")
     expect (ran.exit_code, ran.stdout.count("QSO:"), ran.stderr) == (0, handed_in, reports)
   })

@@ -3,7 +3,7 @@ import io
 import sim
 import extra/tui
 import server/scenarios { HostProcess, becomes_true, read_file, start_command, wait, write_file }
-import ./main
+import ./end_to_end/machine { with_machine }
 
 const earlier_contacts = """
   2027-01-16T19:00:00Z K1ABC 144 FN31 FN42
@@ -22,7 +22,7 @@ const control_s = "\u{13}"
 const control_u = "\u{15}"
 
 fn with_logger(scene: fn(HostProcess)) {
-  scenarios.run(main.main, autostart: false, files: [("log", earlier_contacts)], () => {
+  with_machine(earlier_contacts, () => {
     logger = start_command("log", has_terminal: true)
     press(logger, "", "FN31>")
     scene(logger)
@@ -152,7 +152,7 @@ test "a signal ends the logger, and the half-typed line isn't logged" with scena
 }
 
 test "a new log prompts with no grid, and refuses a contact until there's one" with scenarios {
-  scenarios.run(main.main, autostart: false, () => {
+  with_machine(() => {
     logger = start_command("log", has_terminal: true)
     press(logger, "", "FN31.\n>")
     press(logger, "N3DEF 144 FN43\r", "set your own grid first")
@@ -161,7 +161,7 @@ test "a new log prompts with no grid, and refuses a contact until there's one" w
 }
 
 test "a terminal with no line editing still logs whole lines" with scenarios {
-  scenarios.run(main.main, autostart: false, files: [("log", earlier_contacts)], () => {
+  with_machine(earlier_contacts, () => {
     logger = start_command("TERM=dumb log", has_terminal: true)
     press(logger, "K1ABC 144 FN42\r", "DUPE")
     press(logger, "W1AW FN31\r", "#5 W1AW 144 FN31")
@@ -219,7 +219,7 @@ test "typing goes on, by the last good reading, while the log is locked or damag
 }
 
 test "a log that's moved away isn't started again, and carries on once it's back" with scenarios {
-  scenarios.run(main.main, autostart: false, () => {
+  with_machine(() => {
     logger = start_command("log", has_terminal: true)
     press(logger, "", "FN31.\n>")
     press(logger, ":grid FN31\r", "FN31>")

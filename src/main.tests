@@ -8,6 +8,7 @@ import server/scenarios {
   write_file,
 }
 import ./contact { Band }
+import ./end_to_end/machine { Editor, logged, reply, with_machine, with_running_logger }
 
 const greeting = """
   0 contacts in the log. Score 0 (0 points x 0 mults)
@@ -16,14 +17,6 @@ const greeting = """
   """
 
 const line_forms = "TIME CALL BAND SENT RECEIVED, TIME :contest CALL NAME or TIME :mode MODE"
-
-fn with_tool(scene: fn()) { scenarios.run(main, autostart: false, scene) }
-
-// Returns the log's lines without their times.
-fn logged() -> List<Text> {
-  log = read_file("log") else panic("there's no log")
-  log.lines().map(line => copy (line.cut(' ').1 else line))
-}
 
 test "a rover is workable again after either station moves" with scenarios {
   input = """
@@ -50,7 +43,7 @@ test "a rover is workable again after either station moves" with scenarios {
     5 contacts in the log. Score 12 (4 points x 3 mults)
 
     """
-  with_tool(() => {
+  with_machine(() => {
     expect run_command("log", input: input) == CommandResult { stdout: greeting + output }
     expect logged() == [
       "K1ABC/R 144 FN31 FN42",
@@ -69,7 +62,7 @@ test "a second run carries on with the first one's score, grid and duplicates" w
     #3 K1ABC 144 FN42 from FN32: DUPE. Score 2 (2 points x 1 mult)
 
     """
-  with_tool(() => {
+  with_machine(() => {
     _ = run_command("log", input: ":grid FN31\nK1ABC 144 FN42\n:grid FN32\nK1ABC 144 FN42")
     expect run_command("log", input: "K1ABC 144 FN42") == CommandResult { stdout: output }
   })
@@ -84,7 +77,7 @@ test "refused lines are reported and not logged, nor are contacts after a refuse
     rover: line 5: set your own grid first, as in :grid FN31
 
     """
-  with_tool(() => {
+  with_machine(() => {
     ran = run_command("log", input: input)
     expect (ran.exit_code, ran.stderr) == (1, errors)
     expect logged() == ["W2XYZ 50 FN31 FN20"]
@@ -92,7 +85,7 @@ test "refused lines are reported and not logged, nor are contacts after a refuse
 }
 
 test "a partial call lists its matches, and logs nothing" with scenarios {
-  with_tool(() => {
+  with_machine(() => {
     ran = run_command("log", input: ":grid FN31\nK1ABC 144 FN42\nW2XYZ 144 FN20\n1?c")
     expect ran.stdout.ends_with("2 mults)\n  K1ABC      worked on 144 FN42\n")
     expect logged().size == 2
@@ -100,7 +93,7 @@ test "a partial call lists its matches, and logs nothing" with scenarios {
 }
 
 test "it doesn't start without a log that it can read" with scenarios {
-  with_tool(() => {
+  with_machine(() => {
     expect run_command("").exit_code == 2
     write_file("log", "shopping list\n")
     expect run_command("log")
@@ -112,7 +105,7 @@ test "whatever fails, the contacts that were reported stay logged, and logging g
     with scenarios {
   // Any two of these are tried together, with no excuse. The next tests try all three.
   left_out: sim.FaultKind = each(:error, :crash, :power_loss)
-  with_tool(() => {
+  with_machine(() => {
     var reported = 0
     simulate(except: [left_out], () => {
       ran = run_command("log", input: ":grid FN31\nK1ABC 144 FN42\nW2XYZ 144 FN42")
@@ -155,7 +148,7 @@ fn check_after_faults(faulty_output: Str) -> Bool {
 
 test "with errors, kills and power cuts together, only what follows an unsaved line can be lost"
     with scenarios {
-  with_tool(() => {
+  with_machine(() => {
     ran = simulate(() => run_command("log", input: two_entries))
     _ = check_after_faults(ran.stdout)
   })
@@ -165,7 +158,7 @@ test "with errors, kills and power cuts together, only what follows an unsaved l
 test "whichever change to the disk fails, and wherever a kill comes, a power cut loses no more"
     with scenarios {
   (change, operation) = (each(0..12), each(1..=100))
-  with_tool(() => {
+  with_machine(() => {
     main_host().edit_disk(disk => { disk.failing_changes = [change] })
     (ran, killed) = sim.pause_at_file_operation(
       operation,
@@ -183,7 +176,7 @@ test "whichever change to the disk fails, and wherever a kill comes, a power cut
 }
 
 test "two runs that log the same contact at once get one point for it" with scenarios {
-  with_tool(() => {
+  with_machine(() => {
     var output = ""
     simulate(except: [:error, :crash, :power_loss], () => {
       runs = tasks.map_index(2, _ => run_command("log", input: ":grid FN31\nK1ABC 144 FN42"))
@@ -198,38 +191,6 @@ test "two runs that log the same contact at once get one point for it" with scen
 
 const first_line = "2027-01-16T19:00:00Z K1ABC 144 FN31 FN42\n"
 const second_line = "2027-01-16T19:01:00Z K1ABD 144 FN31 FN42\n"
-
-// Starts a logger on this log, and leaves its input open.
-fn with_running_logger(log: Str, scene: fn(HostProcess)) {
-  with_tool(() => {
-    write_file("log", log)
-    logger = start_command("log")
-    wait(1s)
-    scene(logger)
-  })
-}
-
-// Enters a line, and returns what's printed for it.
-fn reply(logger: HostProcess, line: Str) -> Text {
-  printed = logger.stdout().size
-  logger.type_text("{line}\n")
-  wait(1s)
-  copy logger.stdout()[printed..]
-}
-
-// Some editors write over a file, and others put a new one in its place.
-type Editor = overwrites | replaces
-
-fn Editor.save(self, log: Str) {
-  match self {
-    :overwrites => {
-      file = io.open_to_write("log")
-      file.write_at(0, log)
-      file.resize(log.size)
-    }
-    :replaces => io.save("log", log)
-  }
-}
 
 test "the next entry sees a line that was deleted by hand" with scenarios {
   (line, expected) = each(
@@ -281,7 +242,7 @@ test "no score or match is shown from a log that an edit has damaged" with scena
 const unfinished_report = "the log's last line is unfinished, and doesn't count\n"
 
 test "an unfinished last line is reported at the start, until it has been marked" with scenarios {
-  with_tool(() => {
+  with_machine(() => {
     write_file("log", first_line + second_line[..30])
     ran = run_command("log", input: "W2XYZ 50 FN20")
     expect (ran.exit_code, ran.stderr) == (0, unfinished_report)
@@ -300,7 +261,7 @@ test "an unfinished last line is reported if it turns up while the logger runs" 
 }
 
 test "a last line that only lacks its line break counts, and isn't reported" with scenarios {
-  with_tool(() => {
+  with_machine(() => {
     write_file("log", first_line.trim())
     expect run_command("log", input: "K1ABC 144 FN42").stderr == ""
     expect logged() == ["K1ABC 144 FN31 FN42", "K1ABC 144 FN31 FN42"]
@@ -309,7 +270,7 @@ test "a last line that only lacks its line break counts, and isn't reported" wit
 
 test "whatever fails, nothing that the log held is changed, however it ended" with scenarios {
   (earlier, count) = each((first_line, 1), (first_line.trim(), 1), (second_line[..39], 0))
-  with_tool(() => {
+  with_machine(() => {
     write_file("log", earlier)
     io.sync("log")
     io.sync_parent("log")
@@ -363,7 +324,7 @@ test "a refused line says why, leaves the operator's grid alone, and counts afte
       "the commands are :grid GRID, :contest CALL NAME, :mode MODE, :score, :help and :quit",
     ),
   )
-  with_tool(() => {
+  with_machine(() => {
     ran = run_command("log", input: ":grid FN31\n{line}\nW2XYZ 50 FN20\n:quit")
     expect (ran.exit_code, ran.stderr) == (1, "rover: line 2: {reason}\n")
     expect logged() == ["W2XYZ 50 FN31 FN20"]
@@ -457,7 +418,7 @@ test "the logger agrees with a plain list, through moves, contests, edits, other
   first: Line,
   steps: Steps,
 ) with scenarios {
-  with_tool(() => {
+  with_machine(() => {
     var log: List<Line> = [first], here = first.sent, entrant: Entrant? = none
     write_file("log", text_of(log, entrant))
     io.sync("log")
@@ -532,7 +493,7 @@ test "the logger agrees with a plain list, through moves, contests, edits, other
 }
 
 test "after a mistyped :grid, no contact is logged from the old grid" with scenarios {
-  with_tool(() => {
+  with_machine(() => {
     ran = run_command("log", input: ":grid FN31\nK1ABC 144 FN42\n:gird FN32\nK1ABC 144 FN42")
     expect ran.exit_code == 1
     expect logged() == ["K1ABC 144 FN31 FN42"]
@@ -545,7 +506,7 @@ test "whichever key of a move is dropped, swapped, wrong or extra, the old grid 
   at = each(0..move.size - 1)
   (before, key, next, after) = (move[..at], move[at..=at], move[at + 1..=at + 1], move[at + 2..])
   slips = [next[..], "{next}{key}", "x{next}", ";{next}", "x{key}{next}", " {key}{next}"]
-  with_tool(() => {
+  with_machine(() => {
     _ = run_command("log", input: ":grid EM10\n{before}{each(slips)}{after}\nK1ABC 144 FN42")
     expect not logged().has("K1ABC 144 EM10 FN42")
   })
@@ -626,7 +587,7 @@ test "at whatever instant the log goes, no answer comes from a new one, and no c
 
 test "a contact with commas is refused, and isn't dropped as a partial call" with scenarios {
   summary = "0 contacts in the log. Score 0 (0 points x 0 mults)\n"
-  with_tool(() => {
+  with_machine(() => {
     expect run_command("log", input: ":grid FN31\nK1ABC,144,FN42\n:score\n") == CommandResult {
       exit_code: 1,
       stdout: "{greeting}You are in FN31.\n{summary}",
@@ -650,7 +611,7 @@ test "a refused word with a digit stops contacts until a good :grid" with scenar
     rover: line 4: set your own grid first, as in :grid FN31
 
     """
-  with_tool(() => {
+  with_machine(() => {
     expect run_command("log", input: input)
       == CommandResult { exit_code: 1, stdout: greeting + output, stderr: errors }
   })
@@ -668,7 +629,7 @@ const two_contacts_greeting = """
   """
 
 test "a refused word with no digit leaves the operator's grid alone" with scenarios {
-  with_tool(() => {
+  with_machine(() => {
     write_file("log", two_contacts)
     expect run_command("log", input: "ABC*\nN3DEF 144 FN42\n") == CommandResult {
       exit_code: 1,
@@ -686,7 +647,7 @@ test "letters, digits, / and ? are looked up, and succeed even with no match" wi
     No earlier call matches.
 
     """
-  with_tool(() => {
+  with_machine(() => {
     write_file("log", two_contacts)
     expect run_command("log", input: "1?c\n/r\nxyz\nQ9\n")
       == CommandResult { stdout: two_contacts_greeting + output }
@@ -718,7 +679,7 @@ test "a refused :grid stops contacts, even if it has no digit" with scenarios {
     rover: line 7: set your own grid first, as in :grid FN31
 
     """
-  with_tool(() => {
+  with_machine(() => {
     expect run_command("log", input: input)
       == CommandResult { exit_code: 1, stdout: greeting + output, stderr: errors }
     expect logged() == ["K1ABC 144 FN31 FN42"]
@@ -732,7 +693,7 @@ test "a log that's missing at the start is created, and the run goes on with it"
     #1 K1ABC 144 FN42 from FN31: new mult. Score 1 (1 point x 1 mult)
 
     """
-  with_tool(() => {
+  with_machine(() => {
     expect run_command("log", input: ":score\n:grid FN31\nK1ABC 144 FN42\n")
       == CommandResult { stdout: greeting + output }
   })
@@ -747,7 +708,7 @@ test "a run starts with the log's contest and then its mode, each only if there'
   (contest, contest_text, score) =
     each(("", "", "1 (1 point x 1 mult)"), (contest_line, contest_reply, "2 (1 point x 2 mults)"))
   (mode, mode_text) = each(("", ""), (mode_line, "Mode is CW.\n"))
-  with_tool(() => {
+  with_machine(() => {
     write_file("log", "{first_line}{mode}{contest}")
     expect run_command("log") == CommandResult {
       stdout: "{contest_text}{mode_text}1 contact in the log. Score {score}\nYou are in FN31.\n",
@@ -815,7 +776,7 @@ test "a rover's contest is scored by its rules, and again when a later run chang
     #11 W2XYZ 144 FN42 from FN33: ok. Score 56 (14 points x 4 mults)
 
     """
-  with_tool(() => {
+  with_machine(() => {
     expect run_command("log", input: input) == CommandResult { stdout: greeting + output }
     expect logged()[..3] == [":contest K2ROV/R JAN", "K1ABC 144 FN31 FN42", ":mode CW"]
     expect run_command("log", input: later_input) == CommandResult { stdout: later_output }
@@ -842,7 +803,7 @@ test "a contest governs the contacts from before it was set, and a refused one d
     rover: line 3: {contest_choices}
 
     """
-  with_tool(() => {
+  with_machine(() => {
     write_file(
       "log",
       "2027-01-16T19:00:00Z K1ABC 222 FN31 FN42\n2027-01-16T19:01:00Z W2XYZ 4M FN31 FN20\n",
@@ -864,7 +825,7 @@ test "a refused :contest or :mode lists the choices, logs nothing, and isn't tak
     (":Mode FN32", mode_choices),
     (":mode CW FM", mode_choices),
   )
-  with_tool(() => {
+  with_machine(() => {
     ran = run_command("log", input: ":grid FN31\n{line}\nW2XYZ 50 FN20")
     expect (ran.exit_code, ran.stderr) == (1, "rover: line 2: {choices}\n")
     expect logged() == ["W2XYZ 50 FN31 FN20"]
@@ -886,7 +847,7 @@ test "an unfinished :contest line doesn't count, and is marked when a mode is ad
     #2 K1ABC 902 FN43 from FN31: new mult. Score 24 (8 points x 3 mults)
 
     """
-  with_tool(() => {
+  with_machine(() => {
     write_file("log", log)
     expect run_command("log", input: ":mode DG\nK1ABC 902 FN43\n")
       == CommandResult { stdout: output, stderr: unfinished_report }
@@ -918,7 +879,7 @@ fn check_settings_kept(output: Str) {
 }
 
 test "whatever fails, a contest or a mode that was reported survives a power cut" with scenarios {
-  with_tool(() => {
+  with_machine(() => {
     ran = simulate(() => run_command("log", input: settings))
     check_settings_kept(ran.stdout)
   })
@@ -927,7 +888,7 @@ test "whatever fails, a contest or a mode that was reported survives a power cut
 test "a contest or a mode that a run starts with survives a power cut, even after a kill"
     with scenarios {
   operation = each(1..=80)
-  with_tool(() => {
+  with_machine(() => {
     (ran, killed) = sim.pause_at_file_operation(
       operation,
       1m,
@@ -943,7 +904,7 @@ test "a contest or a mode that a run starts with survives a power cut, even afte
 test "runs that set a contest, set a mode and log a contact at once lose none of them"
     with scenarios {
   inputs = [":contest K2ROV/R JAN", ":mode CW", ":grid FN31\nK1ABC 902 FN42"]
-  with_tool(() => {
+  with_machine(() => {
     simulate(except: [:error, :crash, :power_loss], () => {
       runs = tasks.map_index(3, index => run_command("log", input: inputs[index]))
       expect runs.all(ran => ran.exit_code == 0)
@@ -973,7 +934,7 @@ test "a call and a grid are logged on the last contact's band, but not on an ear
     #7 W1AW 144 FN31 from FN31: new mult. Score 42 (7 points x 6 mults)
 
     """
-  with_tool(() => {
+  with_machine(() => {
     expect run_command("log", input: input) == CommandResult { stdout: greeting + output }
     expect logged()[1] == "W2XYZ 50 FN31 FN20"
     expect run_command("log", input: "VE3QQ FN03\nVE3QQ 144 FN03\nW1AW FN31\n") == CommandResult {
@@ -1008,7 +969,7 @@ test "commands and blank lines leave the current band alone" with scenarios {
     #3 N3AA 1.2G FN20 from FN32: new mult. Score 48 (12 points x 4 mults)
 
     """
-  with_tool(() => {
+  with_machine(() => {
     expect run_command("log", input: input) == CommandResult { stdout: greeting + output }
   })
 }
@@ -1034,7 +995,7 @@ test "a contact for no points sets the current band" with scenarios {
     #5 N3AA 222 FM29 from FN31: new mult. Score 15 (5 points x 3 mults)
 
     """
-  with_tool(() => {
+  with_machine(() => {
     expect run_command("log", input: input) == CommandResult { stdout: greeting + output }
   })
 }
@@ -1053,7 +1014,7 @@ test "from a pipe, a refused contact clears the band until one is logged in full
     rover: line 4: {asks_for_band}
 
     """
-  with_tool(() => {
+  with_machine(() => {
     expect run_command("log", input: input)
       == CommandResult { exit_code: 1, stdout: greeting + output, stderr: errors }
   })
@@ -1087,7 +1048,7 @@ test "two words that aren't a call and a grid are refused, even with a current b
     rover: line 7: {asks_for_contact}
 
     """
-  with_tool(() => {
+  with_machine(() => {
     expect run_command("log", input: input)
       == CommandResult { exit_code: 1, stdout: greeting + output, stderr: errors }
   })
@@ -1118,14 +1079,14 @@ test "after a mistyped :grid, a call and a grid need both a good one and a band"
     rover: line 6: {asks_for_band}
 
     """
-  with_tool(() => {
+  with_machine(() => {
     expect run_command("log", input: input)
       == CommandResult { exit_code: 1, stdout: greeting + output, stderr: errors }
   })
 }
 
 test "a line in the log always needs its band" with scenarios {
-  with_tool(() => {
+  with_machine(() => {
     write_file("log", first_line + "2027-01-16T19:01:00Z W2XYZ FN31 FN20\n")
     expect run_command("log", input: ":score\n")
       == CommandResult { exit_code: 2, stderr: "rover: line 2 of the log isn't {line_forms}\n" }
@@ -1134,7 +1095,7 @@ test "a line in the log always needs its band" with scenarios {
 
 test "from a pipe, each kind of refused line clears the current band" with scenarios {
   line = each("ABC*", "2M FN20", "grid FN32", "K1ABC 433 FN42", ":grid", ":contest", ":mode", ":x")
-  with_tool(() => {
+  with_machine(() => {
     ran = run_command("log", input: ":grid FN31\nK1ABC 144 FN42\n{line}\n:grid FN31\nW2XYZ FN20")
     expect ran.exit_code == 1 and ran.stderr.ends_with("line 5: {asks_for_band}\n")
     expect logged() == ["K1ABC 144 FN31 FN42"]
@@ -1143,7 +1104,7 @@ test "from a pipe, each kind of refused line clears the current band" with scena
 
 test "a duplicate sets the current band, and a lookup doesn't" with scenarios {
   input = ":grid FN31\nK1ABC 50 FN42\nK1ABC 144 FN42\nK1ABC 6M FN42\n43\nK1A\n:help\nK1ABC FN42"
-  with_tool(() => {
+  with_machine(() => {
     ran = run_command("log", input: input)
     expect ran.exit_code == 0
     expect ran.stdout.ends_with("#4 K1ABC 50 FN42 from FN31: DUPE. Score 4 (2 points x 2 mults)\n")
@@ -1154,7 +1115,7 @@ expect entry.help.contains("CALL GRID")
 
 test "two runs that log at once each keep their own current band" with scenarios {
   inputs = ["50", "432"].map(band => ":grid FN31\nK1ABC {band} FN42\nW{band}A FN20\nW{band}B FN20")
-  with_tool(() => {
+  with_machine(() => {
     simulate(except: [:error, :crash, :power_loss], () => {
       runs = tasks.map_index(2, index => run_command("log", input: inputs[index]))
       expect runs.all(ran => ran.exit_code == 0)
@@ -1322,7 +1283,7 @@ test "nothing is reported as gone while the log is missing or damaged" with scen
 }
 
 test "runs that log at once on a failing disk report nothing as gone" with scenarios {
-  with_tool(() => simulate(except: [:crash, :power_loss], () => {
+  with_machine(() => simulate(except: [:crash, :power_loss], () => {
     runs = tasks.map_index(2, _ => run_command("log", input: two_entries))
     expect runs.all(ran => not ran.stderr.contains(gone_report))
   }))
@@ -1365,7 +1326,7 @@ test "a call that runs into its band is refused, and clears the band but not the
     rover: line 7: {asks_for_band_after("n3aa/r2m")}
 
     """
-  with_tool(() => {
+  with_machine(() => {
     expect run_command("log", input: input)
       == CommandResult { exit_code: 1, stdout: on_144_output + output, stderr: errors }
   })
@@ -1374,7 +1335,7 @@ test "a call that runs into its band is refused, and clears the band but not the
 test "a grid isn't taken for the call of a line with no band" with scenarios {
   output = "#2 W2XYZ 50 FN20 from FN31: new mult. Score 4 (2 points x 2 mults)\n"
   errors = "rover: line 3: {asks_for_band_after("fn32")}\nrover: line 4: {asks_for_band}\n"
-  with_tool(() => {
+  with_machine(() => {
     expect run_command("log", input: "{on_144}fn32 FN20\nW2XYZ FN20\nW2XYZ 50 FN20\n")
       == CommandResult { exit_code: 1, stdout: on_144_output + output, stderr: errors }
   })
@@ -1390,7 +1351,7 @@ test "other calls need no band, and any call is logged with its band" with scena
     #6 432MHZ 144 FN20 from FN31: ok. Score 24 (6 points x 4 mults)
 
     """
-  with_tool(() => {
+  with_machine(() => {
     expect run_command("log", input: input) == CommandResult { stdout: on_144_output + output }
   })
 }
@@ -1404,7 +1365,7 @@ test "from a pipe, a band's name alone is a lookup that clears the band" with sc
     #3 W2XYZ 432 FN20 from FN31: new mult. Score 9 (3 points x 3 mults)
 
     """
-  with_tool(() => {
+  with_machine(() => {
     expect run_command("log", input: input) == CommandResult {
       exit_code: 1,
       stdout: on_144_output + output,
@@ -1419,7 +1380,7 @@ test "if a space in a change of band is missed or is Enter, nothing wrong is log
   (first_gap, second_gap) = each((" ", " "), ("", " "), (" ", ""), ("\n", " "), ("\n", "\n"))
   name = each([band.label] + band.other_names).lower_ascii()
   meant = ["{call.upper_ascii()} {band.label} FN31 FN42", "W2XYZ {band.label} FN31 FN20"]
-  with_tool(() => {
+  with_machine(() => {
     ran = run_command("log", input: "{on_144}{call}{first_gap}{name}{second_gap}FN42\nW2XYZ FN20")
     if (first_gap, second_gap) == (" ", " ") {
       expect ran.exit_code == 0 and logged()[1..] == meant
