@@ -4,6 +4,7 @@ import server/scenarios { CommandResult, read_file, run_command, start_command, 
 import ./contact { Band }
 import ./contest { Month }
 import ./end_to_end/machine { with_machine }
+import ./end_to_end/messages { marked_report, unfinished_report }
 
 test "QSO lines are in order of time, with the mode above them and the last contest"
     with scenarios {
@@ -98,7 +99,6 @@ test "a fixed station hands in each of the contest's bands" with scenarios {
 
 const contest_line = "2027-01-16T19:00:00Z :contest K2ROV/R JAN\n"
 const contact_line = "2027-01-16T19:02:11Z K1ABC 144 FN31 FN42\n"
-const unfinished_report = "the log's last line is unfinished, and doesn't count\n"
 const one_contact_file = """
   START-OF-LOG: 3.0
   CONTEST: ARRL-VHF-JAN
@@ -258,10 +258,6 @@ test "the file has each contact once, and claims the score of a sponsor and of :
     expect file.ends_with("\nCLAIMED-SCORE: {score}\n{expected}END-OF-LOG:\n")
     expect run_command("log", input: ":score").stdout.count("Score {score.with_commas()} (") == 2
   })
-}
-
-fn marked_report(number: Int) -> Text {
-  "rover: line {number} is marked #unfinished, and isn't handed in\n"
 }
 
 test "each marked line is reported, and the rest are handed in" with scenarios {

@@ -4,6 +4,7 @@ import sim
 import extra/tui
 import server/scenarios { HostProcess, becomes_true, read_file, start_command, wait, write_file }
 import ./end_to_end/machine { with_machine }
+import ./end_to_end/messages { gone_report }
 
 const earlier_contacts = """
   2027-01-16T19:00:00Z K1ABC 144 FN31 FN42
@@ -372,7 +373,7 @@ test "a recalled line with no band is logged on the band that's current then" wi
 fn log_contact(logger: HostProcess, line: Str) -> Text {
   earlier = io.read_text("log")
   press(logger, "{line}\r", "{line} from FN31")
-  "rover: gone from the log: {io.read_text("log")[earlier.size..].trim()}"
+  "{gone_report}{io.read_text("log")[earlier.size..].trim()}"
 }
 
 fn count_gone(logger: HostProcess) -> Int { screen(logger).text().count("gone from the log") }

@@ -9,14 +9,14 @@ import server/scenarios {
 }
 import ./contact { Band }
 import ./end_to_end/machine { Editor, logged, reply, with_machine, with_running_logger }
-
-const greeting = """
-  0 contacts in the log. Score 0 (0 points x 0 mults)
-  Set your own grid first, as in :grid FN31.
-
-  """
-
-const line_forms = "TIME CALL BAND SENT RECEIVED, TIME :contest CALL NAME or TIME :mode MODE"
+import ./end_to_end/messages {
+  asks_for_band, asks_for_band_after, asks_for_contact, asks_for_own_grid, command_choices,
+  contest_choices, contest_reply, damage_report, gone_report, greeting, grid_choices, mode_choices,
+  mode_reply, not_a_grid, unfinished_report,
+}
+import ./end_to_end/samples {
+  Station, contest_line, first_line, second_line, two_contacts, two_contacts_greeting, two_entries,
+}
 
 test "a rover is workable again after either station moves" with scenarios {
   input = """
@@ -72,9 +72,9 @@ test "refused lines are reported and not logged, nor are contacts after a refuse
     with scenarios {
   input = ":grid FN31\nK1ABC 144 FS42\nW2XYZ 50 FN20\n:grid FN3\nK1ABC 144 FN42"
   errors = """
-    rover: line 2: FS42 isn't a grid: use two letters from A to R and two digits, as in FN31
-    rover: line 4: :grid takes two letters from A to R and two digits, as in :grid FN31
-    rover: line 5: set your own grid first, as in :grid FN31
+    rover: line 2: {not_a_grid("FS42")}
+    rover: line 4: {grid_choices}
+    rover: line 5: {asks_for_own_grid}
 
     """
   with_machine(() => {
@@ -96,8 +96,7 @@ test "it doesn't start without a log that it can read" with scenarios {
   with_machine(() => {
     expect run_command("").exit_code == 2
     write_file("log", "shopping list\n")
-    expect run_command("log")
-      == CommandResult { exit_code: 2, stderr: "rover: line 1 of the log isn't {line_forms}\n" }
+    expect run_command("log") == CommandResult { exit_code: 2, stderr: damage_report(1) }
   })
 }
 
@@ -122,8 +121,6 @@ test "whatever fails, the contacts that were reported stay logged, and logging g
     expect resumed.stdout.contains("Score {kept.size} (")
   })
 }
-
-const two_entries = ":grid FN31\nK1ABC 144 FN42\nW2XYZ 144 FN42"
 
 // Follows a faulty run of `two_entries` with another run, and then with a power cut. Returns
 // whether the first left a line whose sync failed, which is the one excuse for losing the second's
@@ -189,9 +186,6 @@ test "two runs that log the same contact at once get one point for it" with scen
   })
 }
 
-const first_line = "2027-01-16T19:00:00Z K1ABC 144 FN31 FN42\n"
-const second_line = "2027-01-16T19:01:00Z K1ABD 144 FN31 FN42\n"
-
 test "the next entry sees a line that was deleted by hand" with scenarios {
   (line, expected) = each(
     (":score", "1 contact in the log. Score 1 (1 point x 1 mult)\n"),
@@ -234,12 +228,10 @@ test "no score or match is shown from a log that an edit has damaged" with scena
     each(Editor.all).save(first_line + "oops\n")
     expect reply(logger, each(":score", "K1AB", "W2XYZ 50 FN20")) == ""
     expect logger.exit_code() == 2
-    expect logger.stderr() == "rover: line 2 of the log isn't {line_forms}\n"
+    expect logger.stderr() == damage_report(2)
     expect read_file("log") == first_line + "oops\n"
   })
 }
-
-const unfinished_report = "the log's last line is unfinished, and doesn't count\n"
 
 test "an unfinished last line is reported at the start, until it has been marked" with scenarios {
   with_machine(() => {
@@ -307,9 +299,6 @@ test "a partial call is looked up from the grid that the operator has just moved
   })
 }
 
-const asks_for_contact = "type a call, a band and a grid, as in K1ABC 144 FN42"
-const asks_for_band = "there's no current band, so type the band too, as in K1ABC 144 FN42"
-
 test "a refused line says why, leaves the operator's grid alone, and counts after :quit"
     with scenarios {
   (line, reason) = each(
@@ -319,10 +308,7 @@ test "a refused line says why, leaves the operator's grid alone, and counts afte
     ("K1ABC 144", asks_for_contact),
     ("2M FN42", asks_for_contact),
     ("K1ABC 144 FN42 x", asks_for_contact),
-    (
-      ":scor",
-      "the commands are :grid GRID, :contest CALL NAME, :mode MODE, :score, :help and :quit",
-    ),
+    (":scor", command_choices),
   )
   with_machine(() => {
     ran = run_command("log", input: ":grid FN31\n{line}\nW2XYZ 50 FN20\n:quit")
@@ -336,11 +322,6 @@ test ":help prints the help" with scenarios {
 }
 
 // Each field has few values, so that contacts often collide.
-table Station | call: Str {
-  fixed       | "K1ABC"
-  rover       | "K1ABC/R"
-}
-
 table Square | grid: Str {
   west       | "FN31"
   east       | "FN42"
@@ -591,7 +572,7 @@ test "a contact with commas is refused, and isn't dropped as a partial call" wit
     expect run_command("log", input: ":grid FN31\nK1ABC,144,FN42\n:score\n") == CommandResult {
       exit_code: 1,
       stdout: "{greeting}You are in FN31.\n{summary}",
-      stderr: "rover: line 2: type a call, a band and a grid, as in K1ABC 144 FN42\n",
+      stderr: "rover: line 2: {asks_for_contact}\n",
     }
   })
 }
@@ -607,8 +588,8 @@ test "a refused word with a digit stops contacts until a good :grid" with scenar
 
     """
   errors = """
-    rover: line 3: type a call, a band and a grid, as in K1ABC 144 FN42
-    rover: line 4: set your own grid first, as in :grid FN31
+    rover: line 3: {asks_for_contact}
+    rover: line 4: {asks_for_own_grid}
 
     """
   with_machine(() => {
@@ -617,24 +598,13 @@ test "a refused word with a digit stops contacts until a good :grid" with scenar
   })
 }
 
-const two_contacts = """
-  2027-01-02T19:00:00Z K1ABC/R 144 FN31 FN42
-  2027-01-02T19:01:00Z W2XYZ 432 FN31 FN20
-
-  """
-const two_contacts_greeting = """
-  2 contacts in the log. Score 4 (2 points x 2 mults)
-  You are in FN31.
-
-  """
-
 test "a refused word with no digit leaves the operator's grid alone" with scenarios {
   with_machine(() => {
     write_file("log", two_contacts)
     expect run_command("log", input: "ABC*\nN3DEF 144 FN42\n") == CommandResult {
       exit_code: 1,
       stdout: "{two_contacts_greeting}#3 N3DEF 144 FN42 from FN31: ok. Score 6 (3 points x 2 mults)\n",
-      stderr: "rover: line 1: type a call, a band and a grid, as in K1ABC 144 FN42\n",
+      stderr: "rover: line 1: {asks_for_contact}\n",
     }
   })
 }
@@ -673,10 +643,10 @@ test "a refused :grid stops contacts, even if it has no digit" with scenarios {
 
     """
   errors = """
-    rover: line 3: :grid takes two letters from A to R and two digits, as in :grid FN31
-    rover: line 4: set your own grid first, as in :grid FN31
-    rover: line 6: :grid takes two letters from A to R and two digits, as in :grid FN31
-    rover: line 7: set your own grid first, as in :grid FN31
+    rover: line 3: {grid_choices}
+    rover: line 4: {asks_for_own_grid}
+    rover: line 6: {grid_choices}
+    rover: line 7: {asks_for_own_grid}
 
     """
   with_machine(() => {
@@ -699,15 +669,13 @@ test "a log that's missing at the start is created, and the run goes on with it"
   })
 }
 
-const contest_line = "2027-01-16T18:58:00Z :contest K2ROV/R JAN\n"
 const mode_line = "2027-01-16T18:59:00Z :mode CW\n"
-const contest_reply = "K2ROV/R is in ARRL-VHF-JAN as a rover.\n"
 
 test "a run starts with the log's contest and then its mode, each only if there's one"
     with scenarios {
   (contest, contest_text, score) =
     each(("", "", "1 (1 point x 1 mult)"), (contest_line, contest_reply, "2 (1 point x 2 mults)"))
-  (mode, mode_text) = each(("", ""), (mode_line, "Mode is CW.\n"))
+  (mode, mode_text) = each(("", ""), (mode_line, mode_reply))
   with_machine(() => {
     write_file("log", "{first_line}{mode}{contest}")
     expect run_command("log") == CommandResult {
@@ -782,9 +750,6 @@ test "a rover's contest is scored by its rules, and again when a later run chang
     expect run_command("log", input: later_input) == CommandResult { stdout: later_output }
   })
 }
-
-const contest_choices = ":contest takes your call and JAN, JUN or SEP, as in :contest K2ROV/R JAN"
-const mode_choices = ":mode takes CW, PH, FM or DG, as in :mode CW"
 
 test "a contest governs the contacts from before it was set, and a refused one doesn't"
     with scenarios {
@@ -873,7 +838,7 @@ fn check_settings_kept(output: Str) {
   power_loss()
   resumed = run_command("log")
   expect resumed.exit_code == 0
-  for told in [contest_reply, "Mode is CW.\n"] {
+  for told in [contest_reply, mode_reply] {
     if output.contains(told) { expect resumed.stdout.contains(told) }
   }
 }
@@ -1010,7 +975,7 @@ test "from a pipe, a refused contact clears the band until one is logged in full
 
     """
   errors = """
-    rover: line 3: FN4 isn't a grid: use two letters from A to R and two digits, as in FN31
+    rover: line 3: {not_a_grid("FN4")}
     rover: line 4: {asks_for_band}
 
     """
@@ -1074,8 +1039,8 @@ test "after a mistyped :grid, a call and a grid need both a good one and a band"
 
     """
   errors = """
-    rover: line 3: the commands are :grid GRID, :contest CALL NAME, :mode MODE, :score, :help and :quit
-    rover: line 4: set your own grid first, as in :grid FN31, and then type the band too
+    rover: line 3: {command_choices}
+    rover: line 4: {asks_for_own_grid}, and then type the band too
     rover: line 6: {asks_for_band}
 
     """
@@ -1089,7 +1054,7 @@ test "a line in the log always needs its band" with scenarios {
   with_machine(() => {
     write_file("log", first_line + "2027-01-16T19:01:00Z W2XYZ FN31 FN20\n")
     expect run_command("log", input: ":score\n")
-      == CommandResult { exit_code: 2, stderr: "rover: line 2 of the log isn't {line_forms}\n" }
+      == CommandResult { exit_code: 2, stderr: damage_report(2) }
   })
 }
 
@@ -1134,8 +1099,6 @@ test "correcting the last contact's band in the log doesn't change the current b
     expect reply(logger, "W2XYZ FN20").starts_with("#3 W2XYZ 222 FN20 from FN31: new mult.")
   })
 }
-
-const gone_report = "rover: gone from the log: "
 
 test "a contact that an editor wrote over is reported once, and logging goes on" with scenarios {
   with_running_logger("", logger => {
@@ -1307,10 +1270,6 @@ const on_144_output = """
   #1 W1AW 144 FN31 from FN31: new mult. Score 1 (1 point x 1 mult)
 
   """
-
-fn asks_for_band_after(word: Str) -> Text {
-  "{word} may not be just a call, so type the band too, as in K1ABC 144 FN42"
-}
 
 test "a call that runs into its band is refused, and clears the band but not the grid"
     with scenarios {
