@@ -6,25 +6,25 @@ import ./machine { logged, with_machine }
 import ./messages { contest_reply, mode_reply }
 import ./samples { first_line, second_line, two_entries }
 
-// Follows a faulty run of `two_entries` with another run, and then with a power cut. Returns
-// whether the first left a line whose sync failed, which is the one excuse for losing the second's
-// contact. A run stops at a failed sync, so the first one's contacts have no excuse.
-fn check_after_faults(faulty_output: Str) -> Bool {
-  has_unsaved_line = main_host().edit_disk(disk => disk.has_lost_writes())
+// Whether a run has left a line whose sync failed. That's the one excuse for losing the next run's
+// contacts.
+fn has_unsaved_line() -> Bool { main_host().edit_disk(disk => disk.has_lost_writes()) }
+
+// Follows a faulty run of `two_entries` with another run, and then with a power cut. `is_excused`
+// only covers the second run's contact, since the first run stops at a failed sync.
+fn check_after_faults(faulty_output: Str, is_excused: Bool = false, cuts_power: Bool = true) {
   resumed = run_command("log", input: ":grid FN31\nN3DEF 144 FN42")
   expect resumed.exit_code == 0
-  power_loss()
+  if cuts_power { power_loss() }
 
   reported = faulty_output.count("#")
   kept = logged().filter(line => line.ends_with(" 144 FN31 FN42")).map(line => copy line[..5])
   expect kept.size >= reported and "K1ABC W2XYZ".starts_with(kept[..reported].join(" "))
-  if not has_unsaved_line {
-    expect kept.size > reported
-    expect kept.join(" ") is "N3DEF" | "K1ABC N3DEF" | "K1ABC W2XYZ N3DEF"
-    expect resumed.stdout.contains("Score {kept.size} (")
-  }
+  if is_excused { return }
 
-  has_unsaved_line
+  expect kept.size > reported
+  expect kept.join(" ") is "N3DEF" | "K1ABC N3DEF" | "K1ABC W2XYZ N3DEF"
+  expect resumed.stdout.contains("Score {kept.size} (")
 }
 
 test "whatever fails, the contacts that were reported stay logged, and logging goes on"
@@ -32,20 +32,8 @@ test "whatever fails, the contacts that were reported stay logged, and logging g
   // Any two of these are tried together, with no excuse. The next tests try all three.
   left_out: sim.FaultKind = each(:error, :crash, :power_loss)
   with_machine(() => {
-    var reported = 0
-    simulate(except: [left_out], () => {
-      ran = run_command("log", input: ":grid FN31\nK1ABC 144 FN42\nW2XYZ 144 FN42")
-      reported = ran.stdout.count("#")
-    })
-
-    resumed = run_command("log", input: ":grid FN31\nN3DEF 144 FN42")
-    expect resumed.exit_code == 0
-    if left_out is not :power_loss { power_loss() }
-
-    kept = logged().filter(line => line.ends_with(" 144 FN31 FN42")).map(line => copy line[..5])
-    expect kept.size > reported
-    expect kept.join(" ") is "N3DEF" | "K1ABC N3DEF" | "K1ABC W2XYZ N3DEF"
-    expect resumed.stdout.contains("Score {kept.size} (")
+    ran = simulate(except: [left_out], () => run_command("log", input: two_entries))
+    check_after_faults(ran.stdout, cuts_power: left_out is not :power_loss)
   })
 }
 
@@ -53,7 +41,7 @@ test "with errors, kills and power cuts together, only what follows an unsaved l
     with scenarios {
   with_machine(() => {
     ran = simulate(() => run_command("log", input: two_entries))
-    _ = check_after_faults(ran.stdout)
+    check_after_faults(ran.stdout, is_excused: has_unsaved_line())
   })
 }
 
@@ -73,8 +61,9 @@ test "whichever change to the disk fails, and wherever a kill comes, a power cut
     if change == 11 and killed is none { expect ran.exit_code == 0 }  // Nor was any change.
 
     main_host().edit_disk(disk => { disk.failing_changes = [] })
-    was_excused = check_after_faults(ran.stdout)
-    if killed is none { expect not was_excused }
+    is_excused = has_unsaved_line()
+    if killed is none { expect not is_excused }
+    check_after_faults(ran.stdout, is_excused)
   })
 }
 
