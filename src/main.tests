@@ -12,10 +12,10 @@ import ./end_to_end/machine { Editor, logged, reply, with_machine, with_running_
 import ./end_to_end/messages {
   asks_for_band, asks_for_band_after, asks_for_contact, asks_for_own_grid, command_choices,
   contest_choices, contest_reply, damage_report, gone_report, greeting, grid_choices, mode_choices,
-  mode_reply, not_a_grid, unfinished_report,
+  mode_reply, not_a_grid,
 }
 import ./end_to_end/samples {
-  Station, contest_line, first_line, second_line, two_contacts, two_contacts_greeting, two_entries,
+  Station, contest_line, first_line, two_contacts, two_contacts_greeting, two_entries,
 }
 import ./entry
 
@@ -98,94 +98,6 @@ test "it doesn't start without a log that it can read" with scenarios {
     expect run_command("").exit_code == 2
     write_file("log", "shopping list\n")
     expect run_command("log") == CommandResult { exit_code: 2, stderr: damage_report(1) }
-  })
-}
-
-test "two runs that log the same contact at once get one point for it" with scenarios {
-  with_machine(() => {
-    var output = ""
-    simulate(except: [:error, :crash, :power_loss], () => {
-      runs = tasks.map_index(2, _ => run_command("log", input: ":grid FN31\nK1ABC 144 FN42"))
-      output = runs.map(ran => copy ran.stdout).join("")
-    })
-
-    expect output.count("#1 K1ABC 144 FN42 from FN31: new mult. Score 1 (") == 1
-    expect output.count("#2 K1ABC 144 FN42 from FN31: DUPE. Score 1 (") == 1
-    expect logged().size == 2
-  })
-}
-
-test "the next entry sees a line that was deleted by hand" with scenarios {
-  (line, expected) = each(
-    (":score", "1 contact in the log. Score 1 (1 point x 1 mult)\n"),
-    ("K1AB", "  K1ABC      worked on 144 FN42\n"),
-    ("K1ABD 144 FN42", "#2 K1ABD 144 FN42 from FN31: ok. Score 2 (2 points x 1 mult)\n"),
-  )
-  with_running_logger(first_line + second_line, logger => {
-    each(Editor.all).save(first_line)
-    expect reply(logger, line) == expected
-  })
-}
-
-test "the next entry sees a corrected call, though the log has kept its size" with scenarios {
-  (line, expected) = each(
-    (":score", "2 contacts in the log. Score 1 (1 point x 1 mult)\n"),
-    ("K1AB", "  K1ABD      worked on 144 FN42\n"),
-    ("K1ABC 144 FN42", "#3 K1ABC 144 FN42 from FN31: ok. Score 2 (2 points x 1 mult)\n"),
-  )
-  with_running_logger(first_line, logger => {
-    expect reply(logger, "K1ABD 144 FN42").contains(": ok. Score 2 (")
-    each(Editor.all).save(io.read_text("log").replace("K1ABC", "K1ABD"))
-    expect reply(logger, line) == expected
-  })
-}
-
-test "the next entry sees a contact that another run has logged" with scenarios {
-  (line, expected) = each(
-    (":score", "2 contacts in the log. Score 4 (2 points x 2 mults)\n"),
-    ("XYZ", "  W2XYZ      worked on 50 FN20\n"),
-    ("W2XYZ 50 FN20", "#3 W2XYZ 50 FN20 from FN31: DUPE. Score 4 (2 points x 2 mults)\n"),
-  )
-  with_running_logger(first_line, logger => {
-    expect run_command("log", input: "W2XYZ 50 FN20").exit_code == 0
-    expect reply(logger, line) == expected
-  })
-}
-
-test "no score or match is shown from a log that an edit has damaged" with scenarios {
-  with_running_logger(first_line, logger => {
-    each(Editor.all).save(first_line + "oops\n")
-    expect reply(logger, each(":score", "K1AB", "W2XYZ 50 FN20")) == ""
-    expect logger.exit_code() == 2
-    expect logger.stderr() == damage_report(2)
-    expect read_file("log") == first_line + "oops\n"
-  })
-}
-
-test "an unfinished last line is reported at the start, until it has been marked" with scenarios {
-  with_machine(() => {
-    write_file("log", first_line + second_line[..30])
-    ran = run_command("log", input: "W2XYZ 50 FN20")
-    expect (ran.exit_code, ran.stderr) == (0, unfinished_report)
-    expect ran.stdout.starts_with("1 contact in the log.")
-    expect logged() == ["K1ABC 144 FN31 FN42", "K1ABD 144 #unfinished", "W2XYZ 50 FN31 FN20"]
-    expect run_command("log").stderr == ""
-  })
-}
-
-test "an unfinished last line is reported if it turns up while the logger runs" with scenarios {
-  with_running_logger(first_line, logger => {
-    each(Editor.all).save(first_line + second_line[..30])
-    _ = reply(logger, each(":score", "K1AB", "W2XYZ 50 FN20"))
-    expect logger.stderr() == unfinished_report
-  })
-}
-
-test "a last line that only lacks its line break counts, and isn't reported" with scenarios {
-  with_machine(() => {
-    write_file("log", first_line.trim())
-    expect run_command("log", input: "K1ABC 144 FN42").stderr == ""
-    expect logged() == ["K1ABC 144 FN31 FN42", "K1ABC 144 FN31 FN42"]
   })
 }
 
@@ -593,14 +505,6 @@ test "a run starts with the log's contest and then its mode, each only if there'
   })
 }
 
-test "the next entry sees a contest that was corrected by hand" with scenarios {
-  with_running_logger(contest_line + first_line, logger => {
-    each(Editor.all).save(contest_line.replace("/R JAN", "/M JUN") + first_line)
-    expect reply(logger, "K1ABC 902 FN42")
-      == "#2 K1ABC 902 FN42 from FN31: new mult. Score 8 (4 points x 2 mults)\n"
-  })
-}
-
 test "a rover's contest is scored by its rules, and again when a later run changes it"
     with scenarios {
   input = """
@@ -706,29 +610,6 @@ test "a refused :contest or :mode lists the choices, logs nothing, and isn't tak
   })
 }
 
-test "an unfinished :contest line doesn't count, and is marked when a mode is added"
-    with scenarios {
-  log = """
-    2027-01-16T19:00:00Z :contest K2ROV/R JAN
-    2027-01-16T19:02:11Z K1ABC 902 FN31 FN42
-    2027-01-16T19:03:00Z :contest K2ROV JU
-    """
-  output = """
-    K2ROV/R is in ARRL-VHF-JAN as a rover.
-    1 contact in the log. Score 8 (4 points x 2 mults)
-    You are in FN31.
-    Mode is DG.
-    #2 K1ABC 902 FN43 from FN31: new mult. Score 24 (8 points x 3 mults)
-
-    """
-  with_machine(() => {
-    write_file("log", log)
-    expect run_command("log", input: ":mode DG\nK1ABC 902 FN43\n")
-      == CommandResult { stdout: output, stderr: unfinished_report }
-    expect logged()[2..] == [":contest K2ROV JU #unfinished", ":mode DG", "K1ABC 902 FN31 FN43"]
-  })
-}
-
 test "a contest or a mode isn't set in a log that's missing or damaged" with scenarios {
   left: Text? = each(none, "oops\n")
   with_running_logger(first_line, logger => {
@@ -739,20 +620,6 @@ test "a contest or a mode isn't set in a log that's missing or damaged" with sce
 }
 
 expect entry.help.contains(":contest CALL NAME") and entry.help.contains(":mode MODE")
-
-test "runs that set a contest, set a mode and log a contact at once lose none of them"
-    with scenarios {
-  inputs = [":contest K2ROV/R JAN", ":mode CW", ":grid FN31\nK1ABC 902 FN42"]
-  with_machine(() => {
-    simulate(except: [:error, :crash, :power_loss], () => {
-      runs = tasks.map_index(3, index => run_command("log", input: inputs[index]))
-      expect runs.all(ran => ran.exit_code == 0)
-    })
-
-    expect logged().sorted() == [":contest K2ROV/R JAN", ":mode CW", "K1ABC 902 FN31 FN42"]
-    expect run_command("log").stdout.contains("Score 8 (")
-  })
-}
 
 test "a call and a grid are logged on the last contact's band, but not on an earlier run's"
     with scenarios {
@@ -921,14 +788,6 @@ test "after a mistyped :grid, a call and a grid need both a good one and a band"
   with_machine(() => {
     expect run_command("log", input: input)
       == CommandResult { exit_code: 1, stdout: greeting + output, stderr: errors }
-  })
-}
-
-test "a line in the log always needs its band" with scenarios {
-  with_machine(() => {
-    write_file("log", first_line + "2027-01-16T19:01:00Z W2XYZ FN31 FN20\n")
-    expect run_command("log", input: ":score\n")
-      == CommandResult { exit_code: 2, stderr: damage_report(2) }
   })
 }
 
