@@ -1,12 +1,10 @@
-// These tests run the real main on a simulated machine.
+// An ordinary run of the real main, on a simulated machine. The folder end_to_end has the helpers,
+// and a file for each other subject.
 import io
 import time
 import server/scenarios { CommandResult, run_command, wait, write_file }
 import ./end_to_end/machine { logged, reply, with_machine, with_running_logger }
-import ./end_to_end/messages {
-  asks_for_band, asks_for_contact, asks_for_own_grid, command_choices, damage_report, greeting,
-  grid_choices, not_a_grid,
-}
+import ./end_to_end/messages { damage_report, greeting }
 import ./end_to_end/samples { first_line, two_contacts, two_contacts_greeting }
 import ./entry
 
@@ -60,30 +58,6 @@ test "a second run carries on with the first one's score, grid and duplicates" w
   })
 }
 
-test "refused lines are reported and not logged, nor are contacts after a refused move"
-    with scenarios {
-  input = ":grid FN31\nK1ABC 144 FS42\nW2XYZ 50 FN20\n:grid FN3\nK1ABC 144 FN42"
-  errors = """
-    rover: line 2: {not_a_grid("FS42")}
-    rover: line 4: {grid_choices}
-    rover: line 5: {asks_for_own_grid}
-
-    """
-  with_machine(() => {
-    ran = run_command("log", input: input)
-    expect (ran.exit_code, ran.stderr) == (1, errors)
-    expect logged() == ["W2XYZ 50 FN31 FN20"]
-  })
-}
-
-test "a partial call lists its matches, and logs nothing" with scenarios {
-  with_machine(() => {
-    ran = run_command("log", input: ":grid FN31\nK1ABC 144 FN42\nW2XYZ 144 FN20\n1?c")
-    expect ran.stdout.ends_with("2 mults)\n  K1ABC      worked on 144 FN42\n")
-    expect logged().size == 2
-  })
-}
-
 test "it doesn't start without a log that it can read" with scenarios {
   with_machine(() => {
     expect run_command("").exit_code == 2
@@ -103,96 +77,19 @@ test "a contact is logged with the time at which it was entered" with scenarios 
   })
 }
 
+test "a partial call lists its matches, and logs nothing" with scenarios {
+  with_machine(() => {
+    ran = run_command("log", input: ":grid FN31\nK1ABC 144 FN42\nW2XYZ 144 FN20\n1?c")
+    expect ran.stdout.ends_with("2 mults)\n  K1ABC      worked on 144 FN42\n")
+    expect logged().size == 2
+  })
+}
+
 test "a partial call is looked up from the grid that the operator has just moved to"
     with scenarios {
   with_running_logger(first_line, logger => {
     _ = reply(logger, ":grid FN32")
     expect reply(logger, "ABC") == "  K1ABC      not worked from this grid\n"
-  })
-}
-
-test "a refused line says why, leaves the operator's grid alone, and counts after :quit"
-    with scenarios {
-  (line, reason) = each(
-    ("KABC 144 FN42", "KABC isn't a call: use letters, digits and /, as in K1ABC/R"),
-    ("K1ABC 145 FN42", "145 isn't a band: use one such as 50, 144, 432 or 1.2G"),
-    ("K1ABC FN42", asks_for_band),
-    ("K1ABC 144", asks_for_contact),
-    ("2M FN42", asks_for_contact),
-    ("K1ABC 144 FN42 x", asks_for_contact),
-    (":scor", command_choices),
-  )
-  with_machine(() => {
-    ran = run_command("log", input: ":grid FN31\n{line}\nW2XYZ 50 FN20\n:quit")
-    expect (ran.exit_code, ran.stderr) == (1, "rover: line 2: {reason}\n")
-    expect logged() == ["W2XYZ 50 FN31 FN20"]
-  })
-}
-
-test ":help prints the help" with scenarios {
-  with_running_logger("", logger => expect reply(logger, ":help") == "{entry.help}\n")
-}
-
-test "after a mistyped :grid, no contact is logged from the old grid" with scenarios {
-  with_machine(() => {
-    ran = run_command("log", input: ":grid FN31\nK1ABC 144 FN42\n:gird FN32\nK1ABC 144 FN42")
-    expect ran.exit_code == 1
-    expect logged() == ["K1ABC 144 FN31 FN42"]
-  })
-}
-
-test "whichever key of a move is dropped, swapped, wrong or extra, the old grid isn't used"
-    with scenarios {
-  move = ":grid FN32 "  // The space gives the last digit a key to be swapped with.
-  at = each(0..move.size - 1)
-  (before, key, next, after) = (move[..at], move[at..=at], move[at + 1..=at + 1], move[at + 2..])
-  slips = [next[..], "{next}{key}", "x{next}", ";{next}", "x{key}{next}", " {key}{next}"]
-  with_machine(() => {
-    _ = run_command("log", input: ":grid EM10\n{before}{each(slips)}{after}\nK1ABC 144 FN42")
-    expect not logged().has("K1ABC 144 EM10 FN42")
-  })
-}
-
-test "a contact with commas is refused, and isn't dropped as a partial call" with scenarios {
-  summary = "0 contacts in the log. Score 0 (0 points x 0 mults)\n"
-  with_machine(() => {
-    expect run_command("log", input: ":grid FN31\nK1ABC,144,FN42\n:score\n") == CommandResult {
-      exit_code: 1,
-      stdout: "{greeting}You are in FN31.\n{summary}",
-      stderr: "rover: line 2: {asks_for_contact}\n",
-    }
-  })
-}
-
-test "a refused word with a digit stops contacts until a good :grid" with scenarios {
-  word = each(";gridFN32", "K1ABC,144,FN42")
-  input = ":grid FN31\nK1ABC 144 FN42\n{word}\nK1ABC 144 FN42\n:grid FN32\nK1ABC 144 FN42\n"
-  output = """
-    You are in FN31.
-    #1 K1ABC 144 FN42 from FN31: new mult. Score 1 (1 point x 1 mult)
-    You are in FN32.
-    #2 K1ABC 144 FN42 from FN32: ok. Score 2 (2 points x 1 mult)
-
-    """
-  errors = """
-    rover: line 3: {asks_for_contact}
-    rover: line 4: {asks_for_own_grid}
-
-    """
-  with_machine(() => {
-    expect run_command("log", input: input)
-      == CommandResult { exit_code: 1, stdout: greeting + output, stderr: errors }
-  })
-}
-
-test "a refused word with no digit leaves the operator's grid alone" with scenarios {
-  with_machine(() => {
-    write_file("log", two_contacts)
-    expect run_command("log", input: "ABC*\nN3DEF 144 FN42\n") == CommandResult {
-      exit_code: 1,
-      stdout: "{two_contacts_greeting}#3 N3DEF 144 FN42 from FN31: ok. Score 6 (3 points x 2 mults)\n",
-      stderr: "rover: line 1: {asks_for_contact}\n",
-    }
   })
 }
 
@@ -211,65 +108,6 @@ test "letters, digits, / and ? are looked up, and succeed even with no match" wi
   })
 }
 
-test "a refused :grid stops contacts, even if it has no digit" with scenarios {
-  input = """
-    :grid FN31
-    K1ABC 144 FN42
-    :grid FNEW
-    W2XYZ 432 FN20
-    :grid FN31
-    :grid
-    W2XYZ 432 FN20
-    :score
-    """
-  output = """
-    You are in FN31.
-    #1 K1ABC 144 FN42 from FN31: new mult. Score 1 (1 point x 1 mult)
-    You are in FN31.
-    1 contact in the log. Score 1 (1 point x 1 mult)
-
-    """
-  errors = """
-    rover: line 3: {grid_choices}
-    rover: line 4: {asks_for_own_grid}
-    rover: line 6: {grid_choices}
-    rover: line 7: {asks_for_own_grid}
-
-    """
-  with_machine(() => {
-    expect run_command("log", input: input)
-      == CommandResult { exit_code: 1, stdout: greeting + output, stderr: errors }
-    expect logged() == ["K1ABC 144 FN31 FN42"]
-  })
-}
-
-test "after a mistyped :grid, a call and a grid need both a good one and a band" with scenarios {
-  input = """
-    :grid FN31
-    K1ABC 144 FN42
-    :gird FN32
-    W2XYZ FN20
-    :grid FN32
-    W2XYZ FN20
-    W2XYZ 144 FN20
-    N3AA FN20
-    """
-  output = """
-    You are in FN31.
-    #1 K1ABC 144 FN42 from FN31: new mult. Score 1 (1 point x 1 mult)
-    You are in FN32.
-    #2 W2XYZ 144 FN20 from FN32: new mult. Score 4 (2 points x 2 mults)
-    #3 N3AA 144 FN20 from FN32: ok. Score 6 (3 points x 2 mults)
-
-    """
-  errors = """
-    rover: line 3: {command_choices}
-    rover: line 4: {asks_for_own_grid}, and then type the band too
-    rover: line 6: {asks_for_band}
-
-    """
-  with_machine(() => {
-    expect run_command("log", input: input)
-      == CommandResult { exit_code: 1, stdout: greeting + output, stderr: errors }
-  })
+test ":help prints the help" with scenarios {
+  with_running_logger("", logger => expect reply(logger, ":help") == "{entry.help}\n")
 }
