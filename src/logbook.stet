@@ -7,7 +7,7 @@ import ./log_file { LogFile }
 import ./log_format
 import ./own_contacts { OwnContacts }
 import ./record { Fact, Record }
-import ./sheet { Outcome, Sheet, repeats }
+import ./sheet { Applied, Sheet, repeats }
 
 pub type Logbook {
   file: LogFile,
@@ -69,8 +69,7 @@ pub fn Logbook.refresh(edit self, wait: Duration = forever) {
   @bookmark = (take turn).into_bookmark()
 }
 
-// Only a contact has an outcome.
-pub fn Logbook.add(edit self, fact: Fact) -> Outcome? {
+pub fn Logbook.add(edit self, fact: Fact) -> Applied {
   // Nothing is reported as logged or set until it's on the disk.
   claim if succeeds { io.Appender.add returned _ and io.Appender.sync returned _ }
   claim before io.Appender.sync(_) { io.Appender.add returned _ }
@@ -95,11 +94,12 @@ pub fn Logbook.add(edit self, fact: Fact) -> Outcome? {
   // A contact is the log's last, and is judged against all the others.
   claim if succeeds {
     match fact {
-      :contact(contact) => result is some(outcome)
+      :contact(contact) => result is :contact(same, outcome)
+        and same == contact
         and @sheet.contacts.last() == contact
         and (outcome is :duplicate) == repeats(@sheet.contacts[..@sheet.contacts.size - 1], contact)
-      :contest(contest) => @sheet.contest == contest
-      :mode(mode) => @sheet.mode == mode
+      :contest(contest) => result == :contest(contest) and @sheet.contest == contest
+      :mode(mode) => result == :mode(mode) and @sheet.mode == mode
     }
   }
 

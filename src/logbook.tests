@@ -11,17 +11,17 @@ with Fs, Disk, FileInfo, FileControl = FakeDisk.new()
 
 test "a contact is still a duplicate after the log is opened again" {
   var first = Logbook.open("log")
-  expect first.add(:contact(rover)) == :point_and_multiplier
+  expect first.add(:contact(rover)) == :contact(rover, :point_and_multiplier)
 
   var second = Logbook.open("log")
   expect second.sheet.contacts == [rover]
-  expect second.add(:contact(rover)) == :duplicate
+  expect second.add(:contact(rover)) == :contact(rover, :duplicate)
 }
 
 test "two logbooks on one file see each other's contacts" {
   var first = Logbook.open("log"), second = Logbook.open("log")
   _ = first.add(:contact(rover))
-  expect second.add(:contact(rover)) == :duplicate
+  expect second.add(:contact(rover)) == :contact(rover, :duplicate)
   _ = second.add(:contact(fixed))
   first.refresh()
   expect first.sheet.contacts == [rover, rover, fixed]
@@ -31,7 +31,7 @@ test "a contact that's deleted by hand can be worked again" {
   var logbook = Logbook.open("log")
   _ = logbook.add(:contact(rover))
   io.save("log", "")
-  expect logbook.add(:contact(rover)) == :point_and_multiplier
+  expect logbook.add(:contact(rover)) == :contact(rover, :point_and_multiplier)
 }
 
 test "nothing is added to a damaged log until it's mended" {
@@ -41,7 +41,7 @@ test "nothing is added to a damaged log until it's mended" {
   expect io.read_text("log") == "shopping list\n"
 
   io.save("log", "")
-  expect logbook.add(:contact(rover)) == :point_and_multiplier
+  expect logbook.add(:contact(rover)) == :contact(rover, :point_and_multiplier)
 }
 
 test "an unfinished last line is kept, and doesn't spoil the next contacts" {
@@ -60,7 +60,7 @@ test "a contact that didn't fit on the disk isn't a duplicate when it's tried ag
   expect logbook.add(:contact(rover)) fails io.Error { reason: :full, .. }
 
   Fs.free_bytes = 1_000_000
-  expect logbook.add(:contact(rover)) == :point_and_multiplier
+  expect logbook.add(:contact(rover)) == :contact(rover, :point_and_multiplier)
   expect Logbook.open("log").sheet.contacts == [rover]
 }
 
@@ -70,7 +70,7 @@ test "a contact whose sync failed is taken back, even if that takes a second try
   Disk.truncate_and_reopen.answer_next(:failed(:other))
   expect logbook.add(:contact(rover)) fails io.Error { .. }
 
-  expect logbook.add(:contact(rover)) == :point_and_multiplier
+  expect logbook.add(:contact(rover)) == :contact(rover, :point_and_multiplier)
   Disk.restart(0)
   expect Logbook.open("log").sheet.contacts == [rover]
 }
@@ -90,7 +90,7 @@ test "logging goes on after an editor has put a byte-order mark in front" {
   var logbook = Logbook.open("log")
   _ = logbook.add(:contact(rover))
   io.save("log", "\u{feff}" + io.read_text("log"))
-  expect logbook.add(:contact(rover)) == :duplicate
+  expect logbook.add(:contact(rover)) == :contact(rover, :duplicate)
 }
 
 test "however an editor saves the log as UTF-8, it keeps its contacts and takes more" {

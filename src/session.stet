@@ -6,6 +6,7 @@ import ./contact { Band, Contact, Grid }
 import ./contest { Contest, Mode }
 import ./entry { Entry }
 import ./logbook { Logbook }
+import ./record { Fact }
 import ./sheet { Outcome, Sheet, repeats }
 import ./warning { Warning }
 
@@ -122,7 +123,7 @@ pub fn Session.run(edit self, typed: Entry) -> Bool {
   // The answer comes from the sheet as it then is, and a contact is judged against all the others.
   claim if succeeds and typed is :score { io.printed() == "{summary(@logbook.sheet)}\n" }
   claim if succeeds and typed is :contact(contact) {
-    any Logbook.add(_, _) returned some(outcome) {
+    any Logbook.add(_, _) returned :contact(_, outcome) {
       io.printed() == "{receipt(contact, outcome, @logbook.sheet)}\n"
         and @logbook.sheet.contacts.last() == contact
         and (outcome is :duplicate)
@@ -139,44 +140,54 @@ pub fn Session.run(edit self, typed: Entry) -> Bool {
     @logbook.sheet.mode == mode and io.printed() == "{mode_sentence(mode)}\n"
   }
 
+  // An entry looks at the log if it needs to, reports what has gone from it, and then answers.
+  answer = @carry_out(typed)
+  if looks_at_log(typed) { @logbook.report_gone() }
+  for line in answer { Console.print(line) }
+
+  typed is not :quit
+}
+
+fn looks_at_log(typed: Entry) -> Bool {
   match typed {
-    :blank => {}
-    :contact(contact) => {
-      outcome = @logbook.add(:contact(contact)) else panic("a contact has an outcome")
-      @current_band = contact.band
-      @logbook.report_gone()
-      Console.print(receipt(contact, outcome, @logbook.sheet))
-    }
+    :contact(_) | :contest(_) | :mode(_) | :search(_) | :score => true
+    :move(_) | :help | :blank | :quit => false
+  }
+}
+
+// Returns the lines of the answer.
+fn Session.carry_out(edit self, typed: Entry) -> List<Text> {
+  match typed {
+    :contact(contact) => @log(:contact(contact))
+    :contest(contest) => @log(:contest(contest))
+    :mode(mode) => @log(:mode(mode))
     :search(heard) => {
       @logbook.refresh()
-      @logbook.report_gone()
-      for line in calls.listing(@logbook.sheet.contacts, @own_grid, heard) { Console.print(line) }
-    }
-    :move(grid) => {
-      @own_grid = grid
-      Console.print(location(grid))
-    }
-    :contest(contest) => {
-      _ = @logbook.add(:contest(contest))
-      @logbook.report_gone()
-      Console.print(contest_sentence(contest))
-      Console.print(summary(@logbook.sheet))
-    }
-    :mode(mode) => {
-      _ = @logbook.add(:mode(mode))
-      @logbook.report_gone()
-      Console.print(mode_sentence(mode))
+      calls.listing(@logbook.sheet.contacts, @own_grid, heard)
     }
     :score => {
       @logbook.refresh()
-      @logbook.report_gone()
-      Console.print(summary(@logbook.sheet))
+      [summary(@logbook.sheet)]
     }
-    :help => Console.print(entry.help)
-    :quit => return false
+    :move(grid) => {
+      @own_grid = grid
+      [location(grid)]
+    }
+    :help => [entry.help]
+    :blank | :quit => []
   }
+}
 
-  true
+// Adds the fact to the log, and returns the lines that confirm it.
+fn Session.log(edit self, fact: Fact) -> List<Text> {
+  match @logbook.add(fact) {
+    :contact(contact, outcome) => {
+      @current_band = contact.band
+      [receipt(contact, outcome, @logbook.sheet)]
+    }
+    :contest(contest) => [contest_sentence(contest), summary(@logbook.sheet)]
+    :mode(mode) => [mode_sentence(mode)]
+  }
 }
 
 // Takes a last look for contacts that have gone. A log that can't be read now doesn't show that any

@@ -67,6 +67,9 @@ pub spec fn multipliers_of(contest: Contest?, log: [Contact]) -> Int {
 
 pub type Outcome = duplicate | no_points | point | point_and_multiplier
 
+// A fact that a sheet has taken in, and for a contact, what it earned.
+pub type Applied = contact(Contact, Outcome) | contest(Contest) | mode(Mode)
+
 pub type Sheet {
   pub readonly contest: Contest?,
   pub readonly mode: Mode?,
@@ -185,25 +188,30 @@ pub fn Sheet.enter(edit self, contest: Contest) {
   self = rescored
 }
 
-// Takes in the log's next line. Only a contact has an outcome.
-pub fn Sheet.apply(edit self, fact: Fact) -> Outcome? {
+// Takes in the log's next line.
+pub fn Sheet.apply(edit self, fact: Fact) -> Applied {
   claim @contest == if fact is :contest(contest) { some(contest) } else { old @contest }
   claim @mode == if fact is :mode(mode) { some(mode) } else { old @mode }
-  claim if fact is :contact(contact) {
-    @contacts == old @contacts + [contact]
-      and result is some(outcome)
+  claim match fact {
+    :contact(contact) => @contacts == old @contacts + [contact]
+      and result is :contact(same, outcome)
+      and same == contact
       and (outcome is :duplicate) == repeats(old @contacts, contact)
-  } else {
-    @contacts == old @contacts
+    :contest(contest) => @contacts == old @contacts and result == :contest(contest)
+    :mode(mode) => @contacts == old @contacts and result == :mode(mode)
   }
 
   match fact {
-    :contact(contact) => return @add(contact)
-    :contest(contest) => @enter(contest)
-    :mode(mode) => @mode = mode
+    :contact(contact) => :contact(contact, @add(contact))
+    :contest(contest) => {
+      @enter(contest)
+      :contest(contest)
+    }
+    :mode(mode) => {
+      @mode = mode
+      :mode(mode)
+    }
   }
-
-  none
 }
 
 // Nobody is turned away after a move: a station can be worked from a grid that's new for the
