@@ -13,7 +13,7 @@ pub type Logbook {
   file: LogFile,
   pub readonly sheet: Sheet = Sheet(),
   ending: log_format.Ending = :line_break,
-  pub readonly own: OwnContacts = OwnContacts(),
+  own: OwnContacts = OwnContacts(),
   // This is none after a turn that failed, so that the next one trusts only the file.
   bookmark: io.Bookmark? = none,
   // The file's text as it was last read, and what has been added to it since.
@@ -125,8 +125,11 @@ pub fn Logbook.add(edit self, fact: Fact) -> Applied {
   @sheet.apply(fact)
 }
 
-// Tells the operator which of this run's contacts have gone, as of the last turn. Only call it just
-// after one that succeeded, since an earlier one may have caught an editor in the middle of a save.
+// Whether this run has logged any contact.
+pub fn Logbook.has_logged_contact(self) -> Bool { not @own.is_empty() }
+
+// Tells the operator which of this run's contacts have gone, as of the last turn. A claim in
+// main.stet holds each caller to a turn of its own.
 pub fn Logbook.report_gone(edit self) {
   for line in @own.take_gone() {
     Log.line("rover: gone from the log: {system.unquoted_line(line)}")

@@ -27,6 +27,12 @@ claim never uses io.Appender.add except [Logbook.add]
 claim never uses io.Appender.cut_to except [Logbook.add]
 claim never uses Logbook.add except [Session.run]
 
+// Contacts are only reported as gone after an entry's own look at the log, or the run's last one,
+// has succeeded. An earlier look may have caught an editor in the middle of a save.
+claim before Logbook.report_gone(_) inside Session.run, Session.finish {
+  Logbook.add returned _ or Logbook.refresh returned _
+}
+
 // No contact is logged on a band that no line of this run has named.
 claim before Logbook.add(_, fact) {
   if fact is :contact(contact) { entry.was_typed(contact.band) }

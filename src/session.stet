@@ -115,7 +115,6 @@ pub fn Session.run(edit self, typed: Entry) -> Bool {
   }
 
   // Any contacts that had gone by then are reported first.
-  claim before Logbook.report_gone(_) { Logbook.add returned _ or Logbook.refresh returned _ }
   claim before Console.print(_) {
     typed is :blank | :move(_) | :help | :quit or Logbook.report_gone called
   }
@@ -193,7 +192,7 @@ fn Session.log(edit self, fact: Fact) -> List<Text> {
 // Takes a last look for contacts that have gone. A log that can't be read now doesn't show that any
 // has, and mustn't change how the run ends.
 pub fn Session.finish(edit self) {
-  if @logbook.own.is_empty() { return }
+  if not @logbook.has_logged_contact() { return }
 
   @logbook.refresh() catch _ { return }
   @logbook.report_gone()
