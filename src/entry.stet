@@ -228,34 +228,6 @@ fn could_be_in_call(word: Str) -> Bool {
   word.bytes.all(c => c.is_letter() or c.is_digit() or c is '/' | '?')
 }
 
-// Whether a line that was refused may have been meant as a move, such as `:gird FN32` or
-// `grid FN32`. One with no digit names no grid, and one that begins with a call is a contact.
-pub fn Refusal.may_be_move(self, line: Str) -> Bool {
-  // The operator has left the old grid, even if the line names no new one.
-  claim if self is :bad_move { result }
-  claim if self is :bad_contest | :bad_mode | :doubtful_call(_) { not result }
-
-  match self {
-    :bad_move => true
-    :unknown_command | :not_a_contact => {
-      line.bytes.any(c => c.is_digit()) and not begins_with_call(line)
-    }
-    :field(_)
-      | :no_own_grid
-      | :no_band
-      | :no_own_grid_or_band
-      | :doubtful_call(_)
-      | :bad_contest
-      | :bad_mode => false
-  }
-}
-
-fn begins_with_call(line: Str) -> Bool {
-  first = line.words().first() else return false
-  _ = parse_call(first) catch _ { return false }
-  true
-}
-
 fn parse_command(name: Str, operands: [Str]) -> Entry {
   match name.lower_ascii() {
     ":grid" => {

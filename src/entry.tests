@@ -73,7 +73,7 @@ test "a call may start with a band's name" {
   expect parse("{call} IO85", "FN31", :mhz50) == parse("{call} 50 IO85", "FN31", none)
 }
 
-test "a grid, or a call that runs into a band's name, needs its band, and isn't taken for a move" {
+test "a grid, or a call that runs into a band's name, needs its band" {
   band = each(Band.all)
   for word in ([band.label] + band.other_names).map(name => "k1{name}") + ["AA00", "rr99"] {
     line = "{word} FN42"
@@ -82,7 +82,6 @@ test "a grid, or a call that runs into a band's name, needs its band, and isn't 
     }
 
     expect parse(line, none, none) fails :no_own_grid_or_band
-    expect not Refusal.doubtful_call(word).may_be_move(line)
   }
 }
 

@@ -1,13 +1,12 @@
 import cli
 import io
-import system
 import terminal
 import ./cabrillo
-import ./contact { is_band_name }
 import ./entry
 import ./keyboard
 import ./log_file { LogFile }
 import ./logbook { Logbook }
+import ./pipe
 import ./session { Session }
 
 // The log is only ever read, locked or added to, apart from taking back an addition that failed,
@@ -51,45 +50,10 @@ data Options {
 
 Options is cli.Cli { log as "LOG" }
 
-// Reads entries with no line editor, as from a pipe. Returns 1 if any was refused, and otherwise 0.
-fn run_plain_lines(edit session: Session) -> u8 {
-  // Success means that each line that was read was accepted, and was carried out.
-  claim if succeeds and result == 0 {
-    after io.Reader.read_line(_, _) returned some(bytes) {
-      any entry.parse(line, _, _) returned typed {
-        line == bytes.utf8_lossy() and Session.run(typed: typed) returned _
-      }
-    }
-  }
-
-  var input = io.stdin(), number = 0, exit_code: u8 = 0
-  while input.read_line() is some(bytes) {
-    invariant session.keeps_to_typed_bands(old session.current_band)
-
-    number += 1
-    line = bytes.utf8_lossy()
-    typed = entry.parse(line, session.own_grid, session.current_band) catch refusal {
-      // The contacts that follow weren't made from the old grid, so they mustn't be logged from it.
-      if refusal.may_be_move(line) { session.forget_grid() }
-      session.forget_band()  // The line may have named a new one.
-
-      exit_code = io.report(1, "rover: line {number}: {system.unquoted_line(refusal.message())}")
-      continue
-    }
-
-    // It's only looked up, but may have been meant as a change of band.
-    if typed is :search(heard) and is_band_name(heard) { session.forget_band() }
-
-    if not session.run(typed) { break }
-  }
-
-  exit_code
-}
-
 fn run_entries(edit session: Session) -> u8 {
-  if not Terminal.is_terminal(:input) { return run_plain_lines(edit session) }
+  if not Terminal.is_terminal(:input) { return pipe.run(edit session) }
 
-  keyboard.run(edit session) catch terminal.NoTerminal(_) { return run_plain_lines(edit session) }
+  keyboard.run(edit session) catch terminal.NoTerminal(_) { return pipe.run(edit session) }
   0
 }
 

@@ -1,11 +1,13 @@
 // Lines that are refused from a pipe, and which of them stop contacts until the next good :grid.
+// What clears the band is tested in end_to_end, with the rest of the current band.
 import server/scenarios { CommandResult, run_command, write_file }
-import ./machine { logged, with_machine }
-import ./messages {
+import ./contact { Band }
+import ./end_to_end/machine { logged, with_machine }
+import ./end_to_end/messages {
   asks_for_band, asks_for_contact, asks_for_own_grid, command_choices, greeting, grid_choices,
   not_a_grid,
 }
-import ./samples { two_contacts, two_contacts_greeting }
+import ./end_to_end/samples { two_contacts, two_contacts_greeting }
 
 test "a refused line says why, leaves the operator's grid alone, and counts after :quit"
     with scenarios {
@@ -165,4 +167,11 @@ test "whichever key of a move is dropped, swapped, wrong or extra, the old grid 
     _ = run_command("log", input: ":grid EM10\n{before}{each(slips)}{after}\nK1ABC 144 FN42")
     expect not logged().has("K1ABC 144 EM10 FN42")
   })
+}
+
+test "a grid, or a call that runs into a band's name, isn't taken for a move" {
+  band = each(Band.all)
+  for word in ([band.label] + band.other_names).map(name => "k1{name}") + ["AA00", "rr99"] {
+    expect not may_be_move("{word} FN42", :doubtful_call(word))
+  }
 }
