@@ -93,16 +93,16 @@ pub fn is_band_name(word: Str) -> Bool {
   true
 }
 
-// Whether a word in capitals is a grid, or a call that has run into a band's name, such as
-// K1ABC432.
-pub fn may_be_slip(word: Str) -> Bool {
+// Whether a word in capitals may not be just a call, and so is only taken for one in a line that
+// has its band. It's a band's name, a grid, or a call that runs into a band's name, as in K1ABC432.
+pub fn is_doubtful_call(word: Str) -> Bool {
   claim result
-    == (is_grid(word) or any call: Call, band: Band {
+    == (is_band_name(word) or is_grid(word) or any call: Call, band: Band {
       word.bytes == call.bytes + band.label.bytes
         or any name in band.other_names { word.bytes == call.bytes + name.bytes }
     })
 
-  is_grid(word) or Band.all.any(band => {
+  is_band_name(word) or is_grid(word) or Band.all.any(band => {
     is_call_before(word, band.label) or band.other_names.any(name => is_call_before(word, name))
   })
 }
@@ -112,9 +112,6 @@ fn is_call_before(word: Str, ending: Str) -> Bool {
 
   word.strip_suffix(ending) is some(start) and Call.of(start) is not none
 }
-
-// Whether this call is only taken for one in a line that has its band.
-pub fn needs_band(call: Str) -> Bool { is_band_name(call) or may_be_slip(call) }
 
 pub fn parse_grid(word: Str) -> Grid {
   claim succeeds

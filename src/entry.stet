@@ -1,8 +1,8 @@
 // What a line that the operator has typed asks for.
 
 import ./contact {
-  BadField, Band, Call, Contact, Grid, is_band_name, may_be_slip, needs_band, parse_band,
-  parse_call, parse_grid, spells, spells_band,
+  BadField, Band, Call, Contact, Grid, is_band_name, is_doubtful_call, parse_band, parse_call,
+  parse_grid, spells, spells_band,
 }
 import ./contest { Contest, Mode, parse_contest, parse_mode }
 
@@ -68,12 +68,13 @@ pub spec fn is_full_line_for(line: [u8], contact: Contact) -> Bool {
     and spells(grid, contact.received)
 }
 
-// Whether the line is this contact's call and received grid, and nothing else. If it begins with a
-// band's name or a grid, it's the call that was left out.
+// Whether the line is this contact's call and received grid, and nothing else. A doubtful call
+// won't do: a band's name or a grid suggests that the call was left out, and a call that runs into
+// a band's name, that a space was.
 pub spec fn is_short_line_for(line: [u8], contact: Contact) -> Bool {
   line.word_list() is [call, grid]
     and spells(call, contact.call)
-    and not needs_band(contact.call)
+    and not is_doubtful_call(contact.call)
     and spells(grid, contact.received)
 }
 
@@ -199,7 +200,8 @@ pub proof fn band_can_be_left_out(short: Str, full: Str, own_grid: Grid, band: B
     parse(full, own_grid, other) returns :contact(same) and same == contact
   }
 
-  claim if parse(full, own_grid, other) returns :contact(contact) and not needs_band(contact.call) {
+  claim if parse(full, own_grid, other) returns :contact(contact)
+      and not is_doubtful_call(contact.call) {
     parse(short, own_grid, band) returns :contact(same) and same == contact
   }
 }
@@ -209,13 +211,12 @@ fn parse_short(first: Str, second: Str, own_grid: Grid?, current_band: Band?) ->
   received = parse_grid(second) catch _ { fail Refusal.not_a_contact }
 
   // This comes before the call is read, which would refuse the point in K1ABC1.2G.
-  if may_be_slip(first.upper_ascii()) {
+  if is_doubtful_call(first.upper_ascii()) {
+    if is_band_name(first) { fail Refusal.not_a_contact }  // It's the call that's missing.
     fail if own_grid is none { Refusal.no_own_grid_or_band } else { Refusal.doubtful_call(first) }
   }
 
   call = parse_call(first) catch _ { fail Refusal.not_a_contact }
-  if is_band_name(call) { fail Refusal.not_a_contact }
-
   match (own_grid, current_band) {
     (some(sent), some(band)) => Contact { call, band, sent, received }
     (some(_), none) => fail Refusal.no_band

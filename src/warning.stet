@@ -2,7 +2,7 @@
 
 part proofs/warning
 
-import ./contact { Band, Call, Contact, Grid, needs_band, parse_call, spells }
+import ./contact { Band, Call, Contact, Grid, is_doubtful_call, parse_call, spells }
 import ./entry { is_full_line_for, is_line_for, is_short_line_for }
 import ./proofs/words as word_lemmas
 import ./sheet { Sheet }
@@ -38,7 +38,7 @@ fn Draft.read(line: Str, sent: Grid, current_band: Band?) -> Draft? {
     sent,
     second: Field { text: (words.get(1) else "").upper_ascii(), is_finished: finished > 1 },
     third: Field { text: (words.get(2) else "").upper_ascii(), is_finished: finished > 2 },
-    implied_band: if words.size > 2 or needs_band(call) { none } else { current_band },
+    implied_band: if words.size > 2 or is_doubtful_call(call) { none } else { current_band },
   }
 }
 

@@ -30,7 +30,7 @@ spec fn is_short_start_of(line: [u8], contact: Contact) -> Bool {
   words = line.word_list()
   1 <= words.size <= 2
     and spells(words[0], contact.call)
-    and not needs_band(contact.call)
+    and not is_doubtful_call(contact.call)
     and agrees(line, 1, contact.received)
 }
 
