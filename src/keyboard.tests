@@ -2,87 +2,47 @@
 import io
 import sim
 import extra/tui
-import server/scenarios { HostProcess, becomes_true, read_file, start_command, wait, write_file }
+import server/scenarios { HostProcess, read_file, start_command, wait, write_file }
 import ./end_to_end/machine { with_machine }
 import ./end_to_end/messages { gone_report }
-
-const earlier_contacts = """
-  2027-01-16T19:00:00Z K1ABC 144 FN31 FN42
-  2027-01-16T19:01:00Z K1XBC 432 FN31 FN42
-  2027-01-16T19:02:00Z W2XYZ/R 50 FN31 FN20
-
-  """
-const up = "\u{1b}[A"
-const left = "\u{1b}[D"
-const right = "\u{1b}[C"
-const backspace = "\u{7f}"
-const control_c = "\u{3}"
-const control_d = "\u{4}"
-const control_r = "\u{12}"
-const control_s = "\u{13}"
-const control_u = "\u{15}"
-
-fn with_logger(scene: fn(HostProcess)) {
-  with_machine(earlier_contacts, () => {
-    logger = start_command("log", has_terminal: true)
-    press(logger, "", "FN31>")
-    scene(logger)
-  })
-}
-
-fn screen(logger: HostProcess) -> tui.Frame {
-  var pane = tui.Pane.new(80, 24, 0)
-  _ = pane.push(logger.terminal_output().bytes)
-  pane.frame(0)
-}
-
-// Types the keys, and waits for the screen to show the text.
-fn press(logger: HostProcess, keys: Str, expected: Str) {
-  logger.type_text(keys)
-  expect becomes_true(1s, () => screen(logger).text().contains(expected))
+import ./end_to_end/typing {
+  backspace, control_c, control_d, control_r, control_s, control_u, earlier_contacts, left, press,
+  press_for_style, right, screen, up, with_terminal,
 }
 
 test "Tab completes a call from its beginning or from any part" with scenarios {
-  with_logger(logger => {
+  with_terminal(logger => {
     press(logger, "{each("w", "yz")}\t 2m fn21", "FN31> W2XYZ/R 2m fn21")
     press(logger, "\r", "#4 W2XYZ/R 144 FN21 from FN31: new mult. Score 16")
   })
 }
 
 test "Tab replaces just the call, after any spaces" with scenarios {
-  with_logger(logger => press(logger, "  yz\t", "FN31>   W2XYZ/R"))
+  with_terminal(logger => press(logger, "  yz\t", "FN31>   W2XYZ/R"))
 }
 
 test "Right accepts the suggestion of an earlier line" with scenarios {
-  with_logger(logger => press(logger, "W2{right}\r", "#4 W2XYZ/R 50 FN20 from FN31: DUPE"))
+  with_terminal(logger => press(logger, "W2{right}\r", "#4 W2XYZ/R 50 FN20 from FN31: DUPE"))
 }
 
 test "Tab lists several matches, and goes on to choose one" with scenarios {
-  with_logger(logger => {
+  with_terminal(logger => {
     press(logger, "bc\t", "K1XBC  K1ABC")
     press(logger, "\t", "FN31> K1XBC")
   })
 }
 
 test "Tab completes nothing after the call" with scenarios {
-  with_logger(logger => press(logger, "W1AW K\t!", "FN31> W1AW K!"))
+  with_terminal(logger => press(logger, "W1AW K\t!", "FN31> W1AW K!"))
 }
 
 // README.md promises these colors, and they can also be told apart with no color.
 expect possible_dupe.color == :yellow and possible_dupe.underline and not possible_dupe.reverse
 expect certain_dupe.color == :red and certain_dupe.reverse
 
-// Types the keys, and waits for the text to be shown in this style.
-fn press_for_style(logger: HostProcess, keys: Str, text: Str, style: tui.Style) {
-  logger.type_text(keys)
-  expect becomes_true(1s, () => screen(logger).runs().any(row => {
-    row.any(run => run.text.starts_with(text) and run.style == style)
-  }))
-}
-
 test "a duplicate is highlighted before Enter, until the rover's grid turns out to be new"
     with scenarios {
-  with_logger(logger => {
+  with_terminal(logger => {
     press_for_style(logger, "w2xyz/r", "w2xyz/r", possible_dupe)
     press_for_style(logger, " 6m fn20", "w2xyz/r 6m fn20", certain_dupe)
     press_for_style(logger, "{backspace}1", "w2xyz/r 6m fn21", tui.Style {})
@@ -92,7 +52,7 @@ test "a duplicate is highlighted before Enter, until the rover's grid turns out 
 }
 
 test "the highlight follows the whole line, wherever the cursor is" with scenarios {
-  with_logger(logger => {
+  with_terminal(logger => {
     press_for_style(logger, "K1ABC 144 FN42 x", "K1ABC 144 FN42 x", tui.Style {})
     press_for_style(logger, backspace.repeat(2), "K1ABC 144 FN42", certain_dupe)
     press_for_style(logger, "{left.repeat(5)}{backspace}5", "K1ABC 145 FN42", tui.Style {})
@@ -102,7 +62,7 @@ test "the highlight follows the whole line, wherever the cursor is" with scenari
 }
 
 test "the highlight follows the operator's own moves" with scenarios {
-  with_logger(logger => {
+  with_terminal(logger => {
     press(logger, ":grid FN32\r", "FN32>")
     press_for_style(logger, "k1abc 144 fn42", "k1abc 144 fn42", tui.Style {})
     press(logger, "{control_c}:grid FN31\r", ":grid FN31\nYou are in FN31.\nFN31>")
@@ -111,11 +71,11 @@ test "the highlight follows the operator's own moves" with scenarios {
 }
 
 test "Up recalls the contacts of an earlier run" with scenarios {
-  with_logger(logger => press(logger, "{up}{up}\r", "#4 K1XBC 432 FN42 from FN31: DUPE"))
+  with_terminal(logger => press(logger, "{up}{up}\r", "#4 K1XBC 432 FN42 from FN31: DUPE"))
 }
 
 test "a refused line stays to be corrected" with scenarios {
-  with_logger(logger => {
+  with_terminal(logger => {
     // Enter in a search of the history that has found nothing only closes the search.
     detour = each("", "{control_r}\r")
     press(logger, "N3DEF 144 FN4{detour}\r", "FN4 isn't a grid")
@@ -125,7 +85,7 @@ test "a refused line stays to be corrected" with scenarios {
 }
 
 test "a contact that couldn't be logged stays to be tried again" with scenarios {
-  with_logger(logger => {
+  with_terminal(logger => {
     write_file("log", "oops\n")
     press(logger, "N3DEF 144 FN43\r", "rover: that failed")
     write_file("log", earlier_contacts)
@@ -134,7 +94,7 @@ test "a contact that couldn't be logged stays to be tried again" with scenarios 
 }
 
 test "the prompt follows a move, Ctrl-C drops a line, and Ctrl-D or :quit leaves" with scenarios {
-  with_logger(logger => {
+  with_terminal(logger => {
     press(logger, ":grid fn32\r", "FN32>")
     press(logger, "N3DEF 144 FN43{control_c}", "^C\nFN32>")
     logger.type_text(each(control_d, ":quit\r"))
@@ -144,7 +104,7 @@ test "the prompt follows a move, Ctrl-C drops a line, and Ctrl-D or :quit leaves
 }
 
 test "a signal ends the logger, and the half-typed line isn't logged" with scenarios {
-  with_logger(logger => {
+  with_terminal(logger => {
     press(logger, "N3DEF 144 FN43", "FN31> N3DEF 144 FN43")
     logger.signal(:term)
     expect logger.wait_for_exit(1s) == 143
@@ -173,7 +133,7 @@ test "a terminal with no line editing still logs whole lines" with scenarios {
 }
 
 test "a contact that's added to the log by hand is highlighted and completed" with scenarios {
-  with_logger(logger => {
+  with_terminal(logger => {
     write_file("log", earlier_contacts + "2027-01-16T19:03:00Z N3DEF 144 FN31 FN43\n")
     press_for_style(logger, each("N3DEF", "N3\t"), "N3DEF", possible_dupe)
   })
@@ -193,7 +153,7 @@ type Rounds = List<Round> where it.size <= 4
 test "whenever the log changes, the highlight goes by what it holds at the last key" (
   rounds: Rounds,
 ) with scenarios {
-  with_logger(
+  with_terminal(
     logger => for round in rounds {
       line = "{round.station.call} 144 FN43"
       logger.type_text("{control_u}{line[..round.keys_before]}")
@@ -208,7 +168,7 @@ test "whenever the log changes, the highlight goes by what it holds at the last 
 }
 
 test "typing goes on, by the last good reading, while the log is locked or damaged" with scenarios {
-  with_logger(logger => {
+  with_terminal(logger => {
     other_run = io.open_appender("log")
     press_for_style(logger, "K1ABC", "K1ABC", possible_dupe)
     _ = (take other_run).into_bookmark()
@@ -245,7 +205,7 @@ test "without its log, the logger keeps the line, and takes the next file of tha
     ("K1A", "No earlier call matches."),
     ("K1ABC 144 FN42", "#{score + 1} K1ABC 144 FN42 from FN32: new mult"),
   )
-  with_logger(logger => {
+  with_terminal(logger => {
     io.remove("log")
     press(logger, ":grid FN32\r", "FN32>")
     press(logger, "{line}\r", "missing")
@@ -258,7 +218,7 @@ test "without its log, the logger keeps the line, and takes the next file of tha
 
 test "at whatever instant of a key the log is moved, its duplicates outlast that" with scenarios {
   operation = each(1..=20)
-  with_logger(logger => {
+  with_terminal(logger => {
     (_, moved) = sim.pause_at_file_operation(
       operation,
       1m,
@@ -278,7 +238,7 @@ test "at whatever instant of a key the log is moved, its duplicates outlast that
 }
 
 test "a contact with commas stays to be corrected" with scenarios {
-  with_logger(logger => {
+  with_terminal(logger => {
     press(logger, "N3DEF,144,FN43\r", "type a call, a band and a grid")
     press(logger, "{backspace.repeat(9)} 144 FN43\r", "#4 N3DEF 144 FN43 from FN31")
   })
@@ -295,7 +255,7 @@ test "a contest or a mode that's refused, or couldn't be saved, stays in the edi
     ),
     (":mode f", "CW, PH, FM or DG", "m", "Mode is FM."),
   )
-  with_logger(logger => {
+  with_terminal(logger => {
     press(logger, "{line}\r", choices)
     io.rename("log", "moved")
     press(logger, "{last_key}\r", "missing")
@@ -308,7 +268,7 @@ test "a contest or a mode that's refused, or couldn't be saved, stays in the edi
 }
 
 test "the prompt shows the current band, and a call and a grid are logged on it" with scenarios {
-  with_logger(logger => {
+  with_terminal(logger => {
     press(logger, "N3DEF FN43\r", "type the band too")
     expect read_file("log") == earlier_contacts
     press(logger, "{control_u}N3DEF 1296 FN43\r", "mults)\nFN31 1.2G>")
@@ -325,7 +285,7 @@ test "at a terminal, a line that's refused or dropped leaves the current band al
     ("N3DEF432 FN43", "type the band too"),
     (":gird FN32", "commands"),
   )
-  with_logger(logger => {
+  with_terminal(logger => {
     press(logger, "N3DEF 2m FN43\r", "FN31 144>")
     press(logger, "{line}\r", reason)
     press(logger, "{each(control_u, control_c)}W1AW FN31\r", "#5 W1AW 144 FN31 from FN31")
@@ -333,14 +293,14 @@ test "at a terminal, a line that's refused or dropped leaves the current band al
 }
 
 test "at a terminal, a lookup of a band's name leaves the current band alone" with scenarios {
-  with_logger(logger => {
+  with_terminal(logger => {
     press(logger, "N3DEF 2m FN43\r", "FN31 144>")
     press(logger, "432\r", "No earlier call matches.\nFN31 144>")
   })
 }
 
 test "a contact that couldn't be saved doesn't change the current band" with scenarios {
-  with_logger(logger => {
+  with_terminal(logger => {
     press(logger, "N3DEF 2m FN43\r", "FN31 144>")
     io.rename("log", "moved")
     press(logger, "N3DEF 432 FN43\r", "FN31 144> N3DEF 432 FN43\n")
@@ -351,7 +311,7 @@ test "a contact that couldn't be saved doesn't change the current band" with sce
 }
 
 test "a duplicate with no band is highlighted by the current band" with scenarios {
-  with_logger(logger => {
+  with_terminal(logger => {
     press(logger, "N3DEF 2m FN43\r", "FN31 144>")
     press_for_style(logger, "k1xbc fn42", "k1xbc fn42", tui.Style {})
     press_for_style(logger, "{control_u}k1abc fn4", "k1abc fn4", possible_dupe)
@@ -361,7 +321,7 @@ test "a duplicate with no band is highlighted by the current band" with scenario
 }
 
 test "a recalled line with no band is logged on the band that's current then" with scenarios {
-  with_logger(logger => {
+  with_terminal(logger => {
     press(logger, "N3DEF 2m FN43\r", "FN31 144>")
     press(logger, "W1AW FN31\r", "#5 W1AW 144 FN31")
     press(logger, "N3DEF 432 FN43\r", "FN31 432>")
@@ -379,7 +339,7 @@ fn log_contact(logger: HostProcess, line: Str) -> Text {
 fn count_gone(logger: HostProcess) -> Int { screen(logger).text().count("gone from the log") }
 
 test "however the operator leaves, a contact that has gone is reported" with scenarios {
-  with_logger(logger => {
+  with_terminal(logger => {
     report = log_contact(logger, "N3DEF 144 FN43")
     write_file("log", earlier_contacts)
     keys: Str? = each(control_d, ":quit\r", none)
@@ -390,7 +350,7 @@ test "however the operator leaves, a contact that has gone is reported" with sce
 }
 
 test "a contact that's back in the log by Enter isn't reported, whatever a key saw" with scenarios {
-  with_logger(logger => {
+  with_terminal(logger => {
     _ = log_contact(logger, "N3DEF 144 FN43")
     log = io.read_text("log")
     write_file("log", "")
@@ -403,7 +363,7 @@ test "a contact that's back in the log by Enter isn't reported, whatever a key s
 
 test "reports wait for a log that's missing or damaged, and come in the order logged"
     with scenarios {
-  with_logger(logger => {
+  with_terminal(logger => {
     first = log_contact(logger, "N3DEF 144 FN43")
     without_second = io.read_text("log")
     second = log_contact(logger, "W1AW 144 FN31")
@@ -420,7 +380,7 @@ test "reports wait for a log that's missing or damaged, and come in the order lo
 }
 
 test "a duplicate that a search finds is red before the Enter that logs it" with scenarios {
-  with_logger(logger => {
+  with_terminal(logger => {
     press(logger, "{each(control_r, control_s)}K1ABC", "FN31> K1ABC 144 FN42")
     press_for_style(logger, "\r", "K1ABC 144 FN42", certain_dupe)
     expect read_file("log") == earlier_contacts
@@ -459,7 +419,7 @@ fn is_red(logger: HostProcess) -> Bool {
 
 // Presses these keys, and then Enter twice.
 fn check_dupes_were_red(keys: [Keys]) {
-  with_logger(
+  with_terminal(
     logger => for key in keys + [:entered, :entered] {
       (was_red, earlier) = (is_red(logger), logger.terminal_output().count(": DUPE."))
       is_choosing = screen(logger).text().contains("K1XBC  K1ABC")  // Enter then only chooses.
@@ -482,7 +442,7 @@ test "Enter logs a duplicate exactly when it's red, after more keys too" (keys: 
 }
 
 test "a search that finds a line that was red before it still takes a second Enter" with scenarios {
-  with_logger(logger => {
+  with_terminal(logger => {
     press_for_style(logger, "K1ABC 144 FN42\u{1}", "K1ABC 144 FN42", certain_dupe)
     press(logger, "{control_r}K1ABC\r", "Enter logs it")
     expect read_file("log") == earlier_contacts
@@ -490,7 +450,7 @@ test "a search that finds a line that was red before it still takes a second Ent
 }
 
 test "a new contact that a search finds takes one Enter" with scenarios {
-  with_logger(logger => {
+  with_terminal(logger => {
     press(logger, ":grid FN32\r", "FN32>")
     press(logger, "{control_r}K1ABC\r", "#4 K1ABC 144 FN42 from FN32: ok")
   })
