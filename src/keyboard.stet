@@ -1,12 +1,12 @@
 // Reads entries at a terminal, with a line editor.
 
-import screen_io { ScreenIo }
-import terminal
+import screen_io
 import extra/prompt
 import extra/term_ui { Completions, Validation }
 import extra/tui
 import ./contact { Band, Contact, Grid }
 import ./entry
+import ./search_detector
 import ./session { Hints, Session }
 
 // Runs until the operator leaves. Fails with NoTerminal if the terminal can't show a line editor.
@@ -47,38 +47,13 @@ fn read_line(edit input: prompt.Input, edit session: Session) -> prompt.LineResu
   (own_grid, current_band) = (session.own_grid, session.current_band)
   on_band = if current_band is some(band) { " {band.label}" } else { "" }
   input.label = [tui.Run { text: "{own_grid else ""}{on_band}> ", style: tui.Style { bold: true } }]
-  with Hints = edit session, Highlight = HighlightState {} {
-    terminal.prompt(io => with ScreenIo = io {
-      with ScreenIo = KeyWatcher {} {
-        input.read(
-          complete: before => complete(before),
-          validate: (before, after) => validate("{before}{after}", own_grid, current_band),
-          highlight: (before, after) => highlight("{before}{after}"),
-        )
-      }
-    })
-  }
-}
-
-// The editor asks for the highlight as it takes each key, and so before it validates a line at
-// Enter. But in a search of the history it shows none, and not asking is its only sign of that.
-shared port Highlight = HighlightState { set_shown, is_shown }
-
-type HighlightState { was_asked_for: Bool = false }
-
-fn HighlightState.set_shown(edit self, is_shown: Bool) { @was_asked_for = is_shown }
-fn HighlightState.is_shown(self) -> Bool { @was_asked_for }
-
-// Passes on each key, and takes the highlight to be hidden until the editor asks for it again.
-type KeyWatcher {}
-
-KeyWatcher is ScreenIo {
-  forward size, palette, is_full_screen, hold, release, draw, write, wait_for_resize, suspend
-
-  fn read(self, max_bytes: Size) -> ScreenIo.read {
-    keys = ScreenIo.read(max_bytes)
-    Highlight.set_shown(false)
-    keys
+  with Hints = edit session {
+    search_detector.read_line(
+      edit input,
+      complete: before => complete(before),
+      highlight: line => highlight(line),
+      validate: (line, is_searching) => validate(line, own_grid, current_band, is_searching),
+    )
   }
 }
 
@@ -91,11 +66,12 @@ fn complete(before_cursor: Str) -> Completions {
   Completions { start: before_cursor.size - word.size, candidates }
 }
 
-fn validate(line: Str, own_grid: Grid?, current_band: Band?) -> Validation {
+fn validate(line: Str, own_grid: Grid?, current_band: Band?, is_searching: Bool) -> Validation {
   _ = entry.parse(line, own_grid, current_band) catch refusal { return :invalid(refusal.message()) }
 
-  // Refusing the line ends the search, and leaves it highlighted for the next Enter.
-  if not Highlight.is_shown() and Hints.warning(line) == :ok(:certain) {
+  // A search shows no highlight. Refusing the line ends it, and turns the line red for the next
+  // Enter.
+  if is_searching and Hints.warning(line) == :ok(:certain) {
     return :invalid("that's a duplicate: Enter logs it")
   }
 
@@ -104,10 +80,9 @@ fn validate(line: Str, own_grid: Grid?, current_band: Band?) -> Validation {
 
 // The two styles differ in more than color, for terminals and eyes that have none.
 const possible_dupe = tui.Style { color: :yellow, underline: true }
-const certain_dupe = tui.Style { color: :red, bold: true, reverse: true }
+pub const certain_dupe = tui.Style { color: :red, bold: true, reverse: true }
 
 fn highlight(line: Str) -> List<tui.StyledRange> {
-  Highlight.set_shown(true)
   :ok(warning) = Hints.warning(line) else return []  // The logger is being stopped.
   style = match warning {
     :clear => return []
