@@ -15,7 +15,8 @@ import ./record { Fact, Record }
 import ./sheet { Sheet }
 
 // Ends a line that a crash cut short, so that it's skipped from then on without being removed.
-const unfinished_mark = " #unfinished"
+pub const mark = "#unfinished"
+const unfinished_mark = " {mark}"
 
 // After a power cut, an unfinished write may read as zeros. If the record before it had no line
 // break, they follow that record directly, and mustn't spoil it.
@@ -35,6 +36,8 @@ pub fn text_of(file: [u8]) -> [u8] {
 // ends with a grid, a month or a mode, whose size is fixed, so a part of one can't be taken for a
 // whole one.
 pub type Ending = line_break | whole_record | unfinished_line
+
+pub const unfinished_notice: LogLine = "the log's last line is unfinished, and doesn't count"
 
 // `marked` has the numbers of the lines that were skipped and have the mark.
 pub data Contents { records: List<Record>, sheet: Sheet, ending: Ending, marked: List<Int> }

@@ -155,32 +155,8 @@ fn Logbook.take_turn(edit self, wait: Duration = forever) -> io.Appender {
     @own.look_for(records)
     (@text, @records) = (proof_only(found), proof_only(records))
     (@sheet, @ending) = (sheet, ending)
-    report_if_unfinished(ending)
+    if ending is :unfinished_line { Log.line(log_format.unfinished_notice) }
   }
 
   turn
-}
-
-// Returns what the log holds to be handed in, and reports each line that it leaves out.
-pub fn read_once(path: Path) -> log_format.Contents {
-  claim if succeeds {
-    result.sheet.sums_up(result.records) and any io.read(name, _) returned file {
-      name == path and log_format.holds(log_format.text_of(file), result.records, result.ending)
-    }
-  }
-
-  file = log_file.read_between_turns(path)
-  contents = log_format.read(log_format.text_of(file))
-  for number in contents.marked {
-    Log.line("rover: line {number} is marked #unfinished, and isn't handed in")
-  }
-
-  report_if_unfinished(contents.ending)
-  contents
-}
-
-fn report_if_unfinished(ending: log_format.Ending) {
-  if ending is :unfinished_line {
-    Log.line("the log's last line is unfinished, and doesn't count")
-  }
 }

@@ -1,8 +1,8 @@
 import cli
 import io
 import terminal
-import ./cabrillo
 import ./entry
+import ./hand_in
 import ./keyboard
 import ./log_file { LogFile }
 import ./logbook { Logbook }
@@ -68,38 +68,10 @@ fn run(log: Path) -> u8 {
   exit_code
 }
 
-// Returns 1 if the log has no contest, and otherwise 0.
-fn print_cabrillo(log: Path) -> u8 {
-  claim never uses files except [files.read, io.File.lock]
-  claim never uses io.stdin
-  claim Console.print never called
-
-  // The file is printed whole, and nothing is printed unless the log could be read.
-  claim before io.write_stdout(bytes) {
-    any logbook.read_once(path) returned contents {
-      path == log and any cabrillo.file_for(records, _) returned some(file) {
-        records == contents.records and bytes == file.bytes
-      }
-    }
-  }
-
-  claim io.write_stdout.calls.size <= 1
-  claim if succeeds and result == 0 { io.write_stdout returned _ }
-
-  contents = logbook.read_once(log)
-  file = cabrillo.file_for(contents.records, contents.sheet) else return io.report(
-    1,
-    "rover: the log has no contest: set one first, as in :contest K2ROV/R JAN",
-  )
-
-  io.write_stdout(file)
-  0
-}
-
 fn main() -> u8 {
   options = cli.read<Options>("rover") catch e { return cli.report(e) }
   log = options.log.path()
-  (if options.cabrillo { print_cabrillo(log) } else { run(log) }) catch e {
+  (if options.cabrillo { hand_in.run(log) } else { run(log) }) catch e {
     io.report(2, "rover: {e}")
   }
 }
