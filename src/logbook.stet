@@ -5,7 +5,7 @@ import io
 import system
 import ./log_file { LogFile }
 import ./log_format
-import ./own_contacts { OwnContacts }
+import ./run_contacts { RunContacts }
 import ./record { Fact, Record }
 import ./sheet { Applied, Sheet, repeats }
 
@@ -13,7 +13,7 @@ pub type Logbook {
   file: LogFile,
   pub readonly sheet: Sheet = Sheet(),
   ending: log_format.Ending = :line_break,
-  own: OwnContacts = OwnContacts(),
+  run_contacts: RunContacts = RunContacts(),
   // This is none after a turn that failed, so that the next one trusts only the file.
   bookmark: io.Bookmark? = none,
   // The file's text as it was last read, and what has been added to it since.
@@ -21,7 +21,7 @@ pub type Logbook {
   pub readonly records: ProofOnly<List<Record>> = proof_only([]),
 }
   claim log_format.holds(@text, @records, @ending) and @sheet.sums_up(@records)
-  claim @own.agrees_with(@records)
+  claim @run_contacts.agrees_with(@records)
   claim every method { @file.path == old @file.path }
 
 // Whether there was one turn at the file, which found this text. That's what was known before if
@@ -115,23 +115,23 @@ pub fn Logbook.add(edit self, fact: Fact) -> Applied {
   }
 
   spec earlier = @records
-  prove @own.agrees_with(earlier)
+  prove @run_contacts.agrees_with(earlier)
   (@text, @ending) = (proof_only(@text + turn.added), :line_break)
   @records = proof_only(@records + [record])
   prove log_format.holds(@text, @records, @ending)
   @bookmark = turn.into_bookmark()
-  @own.add(record)
-  prove @own.agrees_with(@records)
+  @run_contacts.add(record)
+  prove @run_contacts.agrees_with(@records)
   @sheet.apply(fact)
 }
 
 // Whether this run has logged any contact.
-pub fn Logbook.has_logged_contact(self) -> Bool { not @own.is_empty() }
+pub fn Logbook.has_logged_contact(self) -> Bool { not @run_contacts.is_empty() }
 
 // Tells the operator which of this run's contacts have gone, as of the last turn. A claim in
 // main.stet holds each caller to a turn of its own.
 pub fn Logbook.report_gone(edit self) {
-  for line in @own.take_gone() {
+  for line in @run_contacts.take_gone() {
     Log.line("rover: gone from the log: {system.unquoted_line(line)}")
   }
 }
@@ -152,7 +152,7 @@ fn Logbook.take_turn(edit self, wait: Duration = forever) -> io.Appender {
     file = turn.file.read_all()
     found = log_format.text_of(file)
     log_format.Contents { records, sheet, ending, .. } = log_format.read(found)
-    @own.look_for(records)
+    @run_contacts.look_for(records)
     (@text, @records) = (proof_only(found), proof_only(records))
     (@sheet, @ending) = (sheet, ending)
     if ending is :unfinished_line { Log.line(log_format.unfinished_notice) }

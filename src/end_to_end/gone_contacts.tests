@@ -100,10 +100,15 @@ fn without(lines: [Text], others: [Text]) -> List<Text> {
 }
 
 // The log's contacts and this run's, as the logger writes them, and what it has had to report.
-type Account { lines: List<Text>, own: List<Text> = [], gone: List<Text> = [], reports: Text = "" }
+type Account {
+  lines: List<Text>,
+  from_run: List<Text> = [],
+  gone: List<Text> = [],
+  reports: Text = "",
+}
 
 fn Account.settle(edit self) {
-  gone = without(@own, @lines)
+  gone = without(@from_run, @lines)
   for line in without(gone, @gone) { @reports.add("{gone_report}{line}\n") }
   @gone = gone
 }
@@ -111,7 +116,7 @@ fn Account.settle(edit self) {
 fn Account.work(edit self, logger: HostProcess, calls: [Str]) {
   @settle()
   _ = reply(logger, calls.map(call => "{call} 144 FN42").join("\n"))
-  @own += last_lines(calls.size)
+  @from_run += last_lines(calls.size)
   @lines += last_lines(calls.size)
 }
 
