@@ -5,7 +5,7 @@ import ./record { Record }
 
 type Status = in_log | gone | reported
 
-data Logged { record: Record, line: Text, status: Status }
+data Logged { record: Record, status: Status }
 
 pub type RunContacts {
   logged: List<Logged> = [],
@@ -14,6 +14,8 @@ pub type RunContacts {
 }
   claim @may_have_gone or every contact in @logged { contact.status is not :gone }
   claim every contact in @logged { contact.record.fact is :contact(_) }
+  // As the logger keeps times to the second, a record gives back the very line that was written.
+  claim every contact in @logged { contact.record.logged_at.to_parts().1 == 0 }
 
 spec fn count_lines(records: [Record], record: Record) -> Int {
   records.count(other => other == record)
@@ -54,9 +56,7 @@ pub fn RunContacts.add(edit self, record: Record) {
     if (old self).agrees_with(records) { @agrees_with(records + [record]) }
   }
 
-  if record.fact is :contact(_) {
-    @logged.push(Logged { record, line: log_format.format_line(record), status: :in_log })
-  }
+  if record.fact is :contact(_) { @logged.push(Logged { record, status: :in_log }) }
 }
 
 // Finds a line for each contact in a fresh reading of the log. Contacts in the same second can be
@@ -151,8 +151,9 @@ fn give_lines(edit logged: List<Logged>, status: Status, edit spare: Map<Record,
 // Returns the lines of the contacts that the last reading didn't have, in the order logged. Each is
 // only returned again if it has come back and gone again.
 pub fn RunContacts.take_gone(edit self) -> List<Text> {
-  claim result
-    == (old @logged).filter(contact => contact.status is :gone).map(contact => contact.line)
+  claim result == (old @logged)
+    .filter(contact => contact.status is :gone)
+    .map(contact => log_format.format_line(contact.record))
   claim every contact in @logged { contact.status is not :gone }
   claim every records: List<Record> {
     if (old self).agrees_with(records) { @agrees_with(records) }
@@ -163,7 +164,7 @@ pub fn RunContacts.take_gone(edit self) -> List<Text> {
 
   for edit contact in @logged {
     if contact.status is :gone {
-      gone.push(contact.line)
+      gone.push(log_format.format_line(contact.record))
       contact.status = :reported
     }
   }
