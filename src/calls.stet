@@ -13,21 +13,38 @@ fn distinct(log: [Contact]) -> List<Text> {
   calls.keys()
 }
 
-// Returns the calls that have the heard characters in order, with the likeliest first. Operators
-// write ? for what they missed, and a call that has no other gaps is likelier than one that does.
+// How well a call matches what was heard, with the likeliest first. Operators write ? for what they
+// missed, and that splits what they heard into pieces.
+type Rank =
+  // It has each piece unbroken, in order and with no overlap, as WA1AA has for A?AA.
+  | fits
+  // It has each piece unbroken, but out of order or overlapping, as AA1HA has. That's likelier than
+  // the next rank, where the operator would have missed a character without noticing.
+  | has_each_piece
+  // It only has the heard characters in order, as A1A/A has.
+  | has_each_character
+
+// Returns the calls that have the heard characters in order, by their rank.
 fn likely_matches(log: [Contact], heard: Str) -> List<Text> {
   calls = distinct(log)
   pattern = heard.upper_ascii()
   query = fuzzy.query(pattern.replace("?", ""))
 
-  // fuzzy's order is made for paths, so by itself it would put K1AB/R behind KA1AB.
+  // fuzzy's order is made for paths, so by itself it would put K1AB/R behind KA1AB. It only breaks
+  // ties.
   query.best_match_indexes(calls, calls.size)
     .map(index => copy calls[index])
-    .sorted_by(call => (not fits(call, pattern), not has_each_piece(call, pattern)))
+    .sorted_by(call => Int(rank(call, pattern)))
 }
 
-// Whether the call has each piece between the ?s unbroken, in order and with no overlap.
-fn fits(call: Str, pattern: Str) -> Bool {
+fn rank(call: Str, pattern: Str) -> Rank {
+  if has_pieces_in_order(call, pattern) { return :fits }
+  if pattern.split('?').all(piece => call.contains(piece)) { return :has_each_piece }
+
+  :has_each_character
+}
+
+fn has_pieces_in_order(call: Str, pattern: Str) -> Bool {
   var rest = call
   for piece in pattern.split('?') {
     at = rest.find_bytes(piece) else return false
@@ -35,10 +52,6 @@ fn fits(call: Str, pattern: Str) -> Bool {
   }
 
   true
-}
-
-fn has_each_piece(call: Str, pattern: Str) -> Bool {
-  pattern.split('?').all(piece => call.contains(piece))
 }
 
 // Returns the calls that begin with what's typed, or the likely matches if there are none.

@@ -67,7 +67,7 @@ fn Station.call(self) -> Text {
   "{@prefix.text}{@second?.text else ""}1{@suffix.0.text}{@suffix.1.text}{rover}"
 }
 
-test "whatever part of a call was heard, only calls that fit it as well come first" (
+test "whatever part of a call was heard, only calls that have each of its pieces are listed ahead" (
   caller: Station,
   others: List<Station>,
 ) {
@@ -79,8 +79,8 @@ test "whatever part of a call was heard, only calls that fit it as well come fir
       for gap in start..=end {
         (head, tail) = (call[start..gap], call[min(gap + 1, end)..end])
         matches = likely_matches(log, if gap < end { "{head}?{tail}" } else { head })
-        rank = matches.find(call) else panic("{call} isn't listed")
-        expect matches[..rank].all(other => other.contains(head) and other.contains(tail))
+        place = matches.find(call) else panic("{call} isn't listed")
+        expect matches[..place].all(other => other.contains(head) and other.contains(tail))
       }
     }
   }
