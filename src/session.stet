@@ -142,7 +142,7 @@ pub fn Session.run(edit self, typed: Entry) -> Bool {
   // An entry looks at the log if it needs to, reports what has gone from it, and then answers.
   answer = @carry_out(typed)
   if looks_at_log(typed) { @logbook.report_gone() }
-  for line in answer { Console.print(line) }
+  print_lines(answer)
 
   typed is not :quit
 }
@@ -187,6 +187,12 @@ fn Session.log(edit self, fact: Fact) -> List<Text> {
     :contest(contest) => [contest_sentence(contest), summary(@logbook.sheet)]
     :mode(mode) => [mode_sentence(mode)]
   }
+}
+
+fn print_lines(lines: [Text]) {
+  claim io.printed() == lines.flat_map(line => "{line}\n".bytes)
+
+  for line in lines { Console.print(line) }
 }
 
 // Takes a last look for contacts that have gone. A log that can't be read now doesn't show that any
