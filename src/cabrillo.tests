@@ -3,6 +3,7 @@ import server/scenarios { CommandResult, run_command }
 import ./contact { Band }
 import ./contest { Month }
 import ./end_to_end/machine { with_machine }
+import ./end_to_end/messages { unfinished_report }
 import ./end_to_end/samples { contest_line }
 
 test "QSO lines are in order of time, with the mode above them and the last contest"
@@ -93,6 +94,55 @@ test "a fixed station hands in each of the contest's bands" with scenarios {
     """
   with_machine(log, () => {
     expect run_command("--cabrillo log") == CommandResult { stdout: file }
+  })
+}
+
+test "a score has commas on the screen, and none in the file" with scenarios {
+  var log = "2027-01-16T19:00:00Z :contest W1AW JAN\n", qsos = ""
+  for number in 1..=12 {
+    (minute, grid) = (number.zero_pad(2), "FN{number + 9}")
+    log.add("2027-01-16T19:{minute}:00Z K1ABC/R 10G FN31 {grid}\n")
+    qsos.add("QSO: 10G PH 2027-01-16 19{minute} W1AW FN31 K1ABC/R {grid}\n")
+  }
+
+  summary = "12 contacts in the log. Score 1,152 (96 points x 12 mults)\n"
+  file = """
+    START-OF-LOG: 3.0
+    CONTEST: ARRL-VHF-JAN
+    CALLSIGN: W1AW
+    CATEGORY-STATION: FIXED
+    CLAIMED-SCORE: 1152
+    {qsos}END-OF-LOG:
+
+    """
+  with_machine(log, () => {
+    expect run_command("log", input: ":score\n") == CommandResult {
+      stdout: "W1AW is in ARRL-VHF-JAN as a fixed station.\n{summary}You are in FN31.\n{summary}",
+    }
+
+    expect run_command("--cabrillo log") == CommandResult { stdout: file }
+  })
+}
+
+test "a log with no whole contact on the contest's bands hands in none, for no score"
+    with scenarios {
+  log = """
+    2027-09-11T18:00:00Z :contest K2ROV/R SEP
+    2027-09-11T18:01:00Z K1ABC 20M FN31 FN42
+    2027-09-11T18:02:00Z W2XYZ 144 FN31 FN2
+    """
+  file = """
+    START-OF-LOG: 3.0
+    CONTEST: ARRL-VHF-SEP
+    CALLSIGN: K2ROV/R
+    CATEGORY-STATION: ROVER
+    CLAIMED-SCORE: 0
+    END-OF-LOG:
+
+    """
+  with_machine(log, () => {
+    expect run_command("--cabrillo log")
+      == CommandResult { stdout: file, stderr: unfinished_report }
   })
 }
 

@@ -58,6 +58,52 @@ test "a second run carries on with the first one's score, grid and duplicates" w
   })
 }
 
+test "a station is a duplicate, and is listed as worked, only where both grids are as before"
+    with scenarios {
+  input = """
+    :grid FN31
+    K1ABC/R 144 FN42
+    K1ABC/R FN42
+    K1ABC/R FN43
+    K1ABC/R FN42
+    K1ABC FN42
+    :grid FN32
+    K1ABC/R FN42
+    :grid FN31
+    K1ABC/R FN43
+    :grid FN33
+    """
+  output = """
+    You are in FN31.
+    #1 K1ABC/R 144 FN42 from FN31: new mult. Score 1 (1 point x 1 mult)
+    #2 K1ABC/R 144 FN42 from FN31: DUPE. Score 1 (1 point x 1 mult)
+    #3 K1ABC/R 144 FN43 from FN31: new mult. Score 4 (2 points x 2 mults)
+    #4 K1ABC/R 144 FN42 from FN31: DUPE. Score 4 (2 points x 2 mults)
+    #5 K1ABC 144 FN42 from FN31: ok. Score 6 (3 points x 2 mults)
+    You are in FN32.
+    #6 K1ABC/R 144 FN42 from FN32: ok. Score 8 (4 points x 2 mults)
+    You are in FN31.
+    #7 K1ABC/R 144 FN43 from FN31: DUPE. Score 8 (4 points x 2 mults)
+    You are in FN33.
+
+    """
+  later_output = """
+    7 contacts in the log. Score 8 (4 points x 2 mults)
+    You are in FN31.
+      K1ABC/R    worked on 144 FN42, 144 FN43
+    You are in FN32.
+      K1ABC/R    worked on 144 FN42
+    You are in FN33.
+      K1ABC/R    not worked from this grid
+
+    """
+  with_machine(() => {
+    expect run_command("log", input: input) == CommandResult { stdout: greeting + output }
+    expect run_command("log", input: "c/r\n:grid FN32\nc/r\n:grid FN33\nc/r\n")
+      == CommandResult { stdout: later_output }
+  })
+}
+
 test "it doesn't start without a log that it can read" with scenarios {
   with_machine(() => {
     expect run_command("").exit_code == 2

@@ -27,6 +27,33 @@ test "a refused line says why, leaves the operator's grid alone, and counts afte
   })
 }
 
+test "grids from AA00 to RR99 are logged, and other contacts are refused" with scenarios {
+  input = """
+    :grid rr99
+    K1ABC 144 aa00
+    K1ABC 144 SA00
+    K1ABC 144 AS00
+    K1ABC 144 FN31pr
+    K1ABC 144 RR99
+    """
+  output = """
+    You are in RR99.
+    #1 K1ABC 144 AA00 from RR99: new mult. Score 1 (1 point x 1 mult)
+    #2 K1ABC 144 RR99 from RR99: new mult. Score 4 (2 points x 2 mults)
+
+    """
+  errors = """
+    rover: line 3: {not_a_grid("SA00")}
+    rover: line 4: {not_a_grid("AS00")}
+    rover: line 5: {not_a_grid("FN31pr")}
+
+    """
+  with_machine(() => {
+    expect run_command("log", input: input)
+      == CommandResult { exit_code: 1, stdout: greeting + output, stderr: errors }
+  })
+}
+
 test "a contact with commas is refused, and isn't dropped as a partial call" with scenarios {
   summary = "0 contacts in the log. Score 0 (0 points x 0 mults)\n"
   with_machine(() => {

@@ -65,6 +65,17 @@ test "a call that runs into its band is refused, and clears the band but not the
   })
 }
 
+test "a call that runs into a band with a point in its name is refused in the same way"
+    with scenarios {
+  input = "{on_144}K1ABC1.2G FN42\nW2XYZ FN20\nK1ABC 1.2G FN42\n:quit\nN3DEF 144 FN10\noops!\n"
+  output = "#2 K1ABC 1.2G FN42 from FN31: new mult. Score 4 (2 points x 2 mults)\n"
+  errors = "rover: line 3: {asks_for_band_after("K1ABC1.2G")}\nrover: line 4: {asks_for_band}\n"
+  with_machine(() => {
+    expect run_command("log", input: input)
+      == CommandResult { exit_code: 1, stdout: on_144_output + output, stderr: errors }
+  })
+}
+
 test "a grid isn't taken for the call of a line with no band" with scenarios {
   output = "#2 W2XYZ 50 FN20 from FN31: new mult. Score 4 (2 points x 2 mults)\n"
   errors = "rover: line 3: {asks_for_band_after("fn32")}\nrover: line 4: {asks_for_band}\n"

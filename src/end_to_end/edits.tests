@@ -39,6 +39,26 @@ test "the next entry sees a contest that was corrected by hand" with scenarios {
   })
 }
 
+test "contacts that were typed in by hand make duplicates, however they're spelled" with scenarios {
+  log = """
+    \u{feff}2027-01-16T19:00:00Z  k1abc 2m fn31 fn42\r
+    \r
+    2027-01-16T14:01:00-05:00 w2xyz 70cm fn32 fn20
+    """
+  output = """
+    2 contacts in the log. Score 4 (2 points x 2 mults)
+    You are in FN32.
+    #3 W2XYZ 432 FN20 from FN32: DUPE. Score 4 (2 points x 2 mults)
+    You are in FN31.
+    #4 K1ABC 144 FN42 from FN31: DUPE. Score 4 (2 points x 2 mults)
+
+    """
+  with_machine(log, () => {
+    expect run_command("log", input: "W2XYZ 432 FN20\n:grid FN31\nK1ABC 144 FN42\n")
+      == CommandResult { stdout: output }
+  })
+}
+
 test "no score or match is shown from a log that an edit has damaged" with scenarios {
   with_running_logger(first_line, logger => {
     each(Editor.all).save(first_line + "oops\n")
