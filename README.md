@@ -140,7 +140,7 @@ A refused line may have named a new band, so it clears your current band until y
 **Crashes and power cuts**
 - Two kinds of unreadable line don't count as damaged: a last line with no line break, and a line that ends in `#unfinished`. They're skipped, so a contact on one isn't scored, warned of or handed in. The logger adds that mark to such a last line, so take it off when you mend the line.
 - A power cut that keeps only the end of a line leaves a damaged line, which you have to delete.
-- If the disk fails to sync a line and the logger can't take it back, a power cut can lose later contacts too (rule 6 in NOTES.md).
+- If the disk fails to sync a line and the logger can't take it back, a power cut can lose later contacts too (rule 5 in NOTES.md).
 - A log that's created through a symbolic link may lose its first contacts in a power cut.
 
 ## What's proved
@@ -204,7 +204,7 @@ Tests try these on chosen and generated inputs, but they aren't proved.
 - Edits, including one that keeps the log's size, and a second logger's contacts are noticed, even while you're typing a line.
 - Each contact that a run logs is remembered, and those that have gone are reported, up to a last check as you leave. The reports are compared with a plain account, as lines are deleted, corrected, repeated, respelled, reordered, written over and pasted back. Other runs and a failing disk cause no false ones.
 - A log that goes missing is reported as that. This is tried before an entry, during a wait for another program, and at each of an entry's file operations.
-- The contacts that were reported as logged survive kills, power cuts and a failing disk, in simulation. Those faults are tried in pairs, and all three together. With all three, the only contacts excused are those logged after a line whose sync failed and that was never taken back (rule 6 in NOTES.md).
+- The contacts that were reported as logged survive kills, power cuts and a failing disk, in simulation. Those faults are tried in pairs, and all three together. With all three, the only contacts excused are those logged after a line whose sync failed and that was never taken back (rule 5 in NOTES.md).
 - A contest or a mode that was reported, or that a run started with, survives a power cut, and runs that add them at once lose none.
 
 **Cabrillo**
