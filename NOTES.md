@@ -1,7 +1,7 @@
 # Notes
 
 ## Rules that must always hold
-1. A contact is a duplicate exactly when an earlier one has the same call, band, sent grid and received grid. So when either of us enters a new grid square, we can work each other again, but not when a rover returns to an earlier one.
+1. A contact is a duplicate exactly when an earlier one has the same call, band, sent grid and received grid. So when either of us enters a new grid square, we can work each other again. Going back to an earlier square doesn't make it new.
 2. A grid is accepted only as two letters from A to R followed by two digits.
 3. The score that I see is the one computed afresh from the whole log. A duplicate never changes it, and no contact lowers it.
 4. A duplicate is highlighted from the moment that I've typed its call, or however else it reached the prompt. If a search found it, that's once the search ends, and before the Enter that logs it.
@@ -34,7 +34,7 @@ These are the ones that neither SPEC.md nor README.md gives.
 - Contacts stop after any refused `:grid`, and after what may be a mistyped one, such as `:gird FN32`, `grid FN32` or `;gridFN32`. That's a refused line that has a digit, unless it begins with a call or is three words with no `:` in front. So `K1ABC,144,FN42` stops them too. A refused `:contest` or `:mode` doesn't, and nor does a `CALL GRID` whose call runs into a band's name, even `K1ABC1.2G FN42`.
 
 **The log**
-- Times are UTC. Neither they nor the mode play any part in duplicates or the score, and the last `:contest` is the last line, whatever its time. Times aren't checked against the contest's dates.
+- Times are UTC. Neither they nor the mode play any part in duplicates or the score, and the `:contest` that governs is the last in the file, whatever its time. Times aren't checked against the contest's dates.
 - Changes that others make are picked up at the next key, or from a pipe at the next contact, lookup, `:contest`, `:mode` or `:score`.
 - While the log is missing, `:grid`, `:help` and `:quit` still work. Any file that then gets its name is the log, and is read afresh. A log that's emptied or replaced counts as edited.
 - A last line that can't be read and has no line break is taken for one that a crash cut short, even if it was typed by hand or the file isn't a log. It's reported, and is marked `#unfinished` when the next line is added. After that, only `--cabrillo` reports it.
