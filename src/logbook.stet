@@ -5,8 +5,8 @@ import io
 import system
 import ./log_file { LogFile }
 import ./log_format
-import ./run_contacts { RunContacts }
 import ./record { Fact, Record }
+import ./run_contacts { RunContacts }
 import ./sheet { Applied, Sheet, repeats }
 
 pub type Logbook {
